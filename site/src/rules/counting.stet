@@ -7,6 +7,8 @@ pub type RingSize = Int where 5 <= it <= 8
 pub type Beats = Int where fewest_beats <= it <= most_beats
 pub type Seat = Size
 
+pub const all_lengths: List<Beats> = [3, 4, 5, 6, 7, 8, 9, 10, 11, 12]
+
 // The rhyme is said once in each turn, and turn 0 sends the first child out.
 pub type Turn = Size
 

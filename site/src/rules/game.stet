@@ -1,5 +1,5 @@
 // One game of counting out, and how to rig it.
-import ./counting { Beats, RingSize, Seat, Turn, exit_order, fewest_beats, most_beats }
+import ./counting { Beats, RingSize, Seat, Turn, all_lengths, exit_order }
 
 // Only `play` makes a Game, so its order is always the one that its start and beats produce.
 pub type Game {
@@ -20,18 +20,20 @@ pub fn play(children: RingSize, start: Seat, beats: Beats) -> Game {
 
 pub fn Game.winner(self) -> Seat { @order[@children - 1] }
 
-pub fn Game.turn_of(self, seat: Seat) -> Turn {
-  @order.find(seat) else panic("that seat isn't in the ring")
+// A child's turn is the number of children who go out before them.
+pub fn Game.turn_of(self, seat: Seat) -> Turn { @order.find(seat) else @order.size }
+
+pub fn Game.is_counted_like(self, other: Game) -> Bool {
+  @start == other.start and @beats == other.beats
 }
 
 // Returns the game for every allowed start and length.
 pub fn all_games(children: RingSize) -> List<Game> {
-  var games = List<Game>()
-  for beats in fewest_beats..=most_beats {
-    for start in 0..children { games.push(play(children, start, beats)) }
+  claim every start in 0..children {
+    every beats: Beats { result.has(play(children, start, beats)) }
   }
 
-  games
+  all_lengths.flat_map(beats => List.filled_by(children, start => play(children, start, beats)))
 }
 
 // Moving the start round by one seat moves the winner round by one too, so any rhyme can be rigged

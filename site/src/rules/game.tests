@@ -5,8 +5,6 @@ expect all_games(6).size == 60
 test "every rhyme can be rigged for every child of every ring" {
   children = each(5..=8)
   for winner in 0..children {
-    for beats in fewest_beats..=most_beats {
-      expect rig(children, beats, winner).order.last() == winner
-    }
+    for beats in all_lengths { expect rig(children, beats, winner).order.last() == winner }
   }
 }

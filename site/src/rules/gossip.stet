@@ -70,7 +70,8 @@ fn OrderScrap.is_true(self, game: Game) -> Bool {
       game.order[..game.turn_of(seat)].count(other => are_neighbors(game, seat, other)) == 2
     :among_first(seat, count) => game.turn_of(seat) < count
     :starter_out(turn) => game.turn_of(game.start) == turn
-    :side_by_side(turn) => are_neighbors(game, game.order[turn], game.order[turn + 1])
+    :side_by_side(turn) =>
+      turn + 1 < game.children and are_neighbors(game, game.order[turn], game.order[turn + 1])
   }
 }
 
@@ -81,7 +82,7 @@ fn are_neighbors(game: Game, one: Seat, other: Seat) -> Bool {
 
 // Returns a scrap that tells any two different games apart, for when no livelier one has done so.
 pub fn tell_apart(truth: Game, rival: Game) -> Scrap {
-  require truth.start != rival.start or truth.beats != rival.beats
+  require not rival.is_counted_like(truth)
   claim every yesterday: Game? {
     result.is_true(truth, yesterday) and not result.is_true(rival, yesterday)
   }

@@ -1,0 +1,61 @@
+// One day's game, with the clues that give it away.
+import ./counting { Beats, Turn }
+import ./game { Game, all_games, play }
+import ./gossip { Scrap, tell_apart }
+
+// `shown` has the turns whose exits are printed in the table from the beginning.
+pub type Day {
+  pub readonly answer: Game,
+  pub readonly yesterday: Game?,
+  pub readonly shown: List<Turn>,
+  pub readonly gossip: List<Scrap>,
+}
+  // Nobody tells a lie.
+  claim every scrap in @gossip { scrap.is_true(@answer, @yesterday) }
+
+  // No other start and length fits the clues, whoever would win it.
+  claim every start in 0..@answer.children {
+    every beats: Beats {
+      if start != @answer.start or beats != @answer.beats {
+        rival = play(@answer.children, start, beats)
+        not (has_exits(rival, @answer, @shown) and fits_gossip(rival, @gossip, @yesterday))
+      }
+    }
+  }
+
+pub fn has_exits(game: Game, answer: Game, shown: [Turn]) -> Bool {
+  shown.all(turn => game.order.get(turn) == answer.order.get(turn))
+}
+
+fn fits_gossip(game: Game, gossip: [Scrap], yesterday: Game?) -> Bool {
+  gossip.all(scrap => scrap.is_true(game, yesterday))
+}
+
+// Whether a game fits the day's clues, supposing that yesterday's went a certain way.
+pub fn Day.fits(self, game: Game, yesterday: Game?) -> Bool {
+  has_exits(game, @answer, @shown) and fits_gossip(game, @gossip, yesterday)
+}
+
+// Keeps whatever is true of the proposed gossip, and adds more until it separates the answer from
+// every other allowed start and length.
+pub fn settle(answer: Game, yesterday: Game?, shown: List<Turn>, proposed: [Scrap]) -> Day {
+  claim result.answer == answer and result.yesterday == yesterday and result.shown == shown
+
+  var gossip = proposed.filter(scrap => scrap.is_true(answer, yesterday))
+  rivals = all_games(answer.children)
+  for at, rival in rivals {
+    invariant every scrap in gossip { scrap.is_true(answer, yesterday) }
+    invariant every other in rivals[..at] {
+      other.is_counted_like(answer)
+        or not has_exits(other, answer, shown)
+        or not fits_gossip(other, gossip, yesterday)
+    }
+
+    if rival.is_counted_like(answer) { continue }
+    if has_exits(rival, answer, shown) and fits_gossip(rival, gossip, yesterday) {
+      gossip.push(tell_apart(answer, rival))
+    }
+  }
+
+  Day { answer, yesterday, shown, gossip }
+}
