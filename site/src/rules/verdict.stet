@@ -1,0 +1,39 @@
+// Marks a row by counting it out and holding it to the clues, without looking up the answer.
+import ./counting { Turn }
+import ./day { Day }
+import ./game { Game, play }
+import ./row { Row }
+
+pub type Verdict = unfinished | miscounted(Turn) | contradicted | solved
+
+// Returns the game that a row's start and length would play, once nothing in the row is blank.
+pub fn completed_game(day: Day, row: Row) -> Game? {
+  if row.exits.has(none) { return none }
+  play(day.answer.children, try row.start, try row.beats)
+}
+
+pub fn judge(day: Day, row: Row) -> Verdict {
+  require row.exits.size == day.answer.children
+
+  // A solved row is exactly the order that its own start and length produce.
+  claim if result is :solved {
+    row.start is some(start)
+      and row.beats is some(beats)
+      and every turn, seat in play(day.answer.children, start, beats).order {
+        row.exits[turn] == seat
+      }
+  }
+
+  // The right answer is never turned down, and nothing else is ever accepted.
+  claim (result is :solved)
+    == (row.start == day.answer.start
+      and row.beats == day.answer.beats
+      and every turn, seat in day.answer.order { row.exits[turn] == seat })
+
+  game = completed_game(day, row) else return :unfinished
+  for turn, seat in game.order {
+    if row.exits[turn] != seat { return :miscounted(turn) }
+  }
+
+  if day.fits(game, day.yesterday) { :solved } else { :contradicted }
+}
