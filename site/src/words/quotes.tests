@@ -1,0 +1,55 @@
+import ../rules/gossip { Scrap }
+import ../rules/samples { sample_puzzle }
+
+// Monday's 3 beats sent out Cal, Ada, Eli and Ben. Tuesday's 6 start on Ada, and send out Ada, Cal,
+// Ben and Eli. A false scrap would be dropped, so each sentence below has to be true of that.
+fn said_on_tuesday(scrap: Scrap) -> Text {
+  var puzzle = sample_puzzle()
+  puzzle.add_day(6, [], [scrap])
+  said = quote(puzzle, 1, 0)
+  "{said.teller.label}: {said.text}"
+}
+
+test "an onlooker tells the gossip that names nobody" {
+  expect said_on_tuesday(:length(:even))
+    == "Gus: That rhyme had an even number of beats. I marched to it."
+  expect said_on_tuesday(:length(:in_threes))
+    == "Gus: The beats went in threes, with none left over."
+  expect said_on_tuesday(:length(:more_than(5)))
+    == "Gus: I counted 5 beats, and it still wasn’t over."
+  expect said_on_tuesday(:length(:fewer_than(7)))
+    == "Gus: There were fewer than 7 beats. Cross my heart."
+  expect said_on_tuesday(:order(:starter_out(0))) == "Gus: The one it started on was out 1st."
+  expect said_on_tuesday(:order(:side_by_side(1)))
+    == "Gus: The 2nd and 3rd out stood side by side from the beginning."
+}
+
+test "gossip about yesterday names the day" {
+  expect said_on_tuesday(:length(:longer_than_yesterday))
+    == "Gus: Pip picked a longer rhyme than Monday’s."
+  expect said_on_tuesday(:length(:off_yesterday_by(3)))
+    == "Gus: It was 3 beats longer than Monday’s. Or was it 3 shorter?"
+  expect said_on_tuesday(:start(:on_yesterdays_exit(1)))
+    == "Gus: It started on whoever was out 2nd on Monday."
+  expect said_on_tuesday(:start(:among_yesterdays_first(2)))
+    == "Gus: It started on one of the first 2 to go out on Monday."
+}
+
+test "the children in the ring speak for themselves" {
+  expect said_on_tuesday(:start(:not_on(1))) == "Ben: It didn’t start on me. So unfair."
+  expect said_on_tuesday(:start(:beside(4))) == "Eli: It started on someone right next to me."
+  expect said_on_tuesday(:start(:on_either(0, 2)))
+    == "Ada: It started on me or on Cal. Not telling which!"
+  expect said_on_tuesday(:order(:before(2, 4))) == "Eli: At least I stayed in longer than Cal."
+  expect said_on_tuesday(:order(:straight_after(1, 2)))
+    == "Ben: Cal went out, and I was the very next."
+  expect said_on_tuesday(:order(:outlasted_neighbors(1)))
+    == "Ben: I outlasted both of the children I first stood between."
+  expect said_on_tuesday(:order(:among_first(1, 3)))
+    == "Ben: I was one of the first 3 out. It’s a fix!"
+}
+
+expect length_line(:odd, "Monday").1 == "That rhyme had an odd number of beats. I clapped along."
+
+expect length_line(:shorter_than_yesterday, "Monday").1
+  == "Pip picked a shorter rhyme than Monday’s."
