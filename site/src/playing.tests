@@ -1,0 +1,38 @@
+// Steps that the page tests share. The page opens at the Infants' first week, whose ring is Ben,
+// Fay, Gus, Pip and Ivy. These answers were counted by hand:
+//
+//     Monday     4 beats from Pip   Fay, Ben, Gus, Ivy
+//     Tuesday    3 beats from Ben   Gus, Ben, Ivy, Fay
+//     Wednesday  8 beats from Pip   Ben, Ivy, Gus, Fay
+import test_tabs { BrowserTab, css }
+
+// Fills in cells of a day's row, as in "Ben 2nd, Start Pip".
+pub fn fill(tab: BrowserTab, day: Str, cells: Str) {
+  for cell in cells.split_text(", ") {
+    (column, some(entry)) = cell.cut(' ') else panic("a cell needs an entry")
+    tab.type("{column} on {day}", entry)
+  }
+}
+
+pub fn solve_monday(tab: BrowserTab) {
+  fill(tab, "Monday", "Ben 2nd, Gus 3rd, Ivy 4th, Start Pip, Beats 4")
+}
+
+// Reads a row of the table, where Monday is 1.
+pub fn read_row(tab: BrowserTab, number: Int) -> Text {
+  cells = "tbody tr:nth-child({number}) td"
+  var entries = List<Text>()
+  for column in 1..=tab.count(css(cells)) {
+    cell = "{cells}:nth-of-type({column})"
+    is_printed = tab.count(css("{cell} select")) == 0
+    shown = if is_printed {
+      cell
+    } else {
+      "{cell} option[value='{tab.value(css("{cell} select"))}']"
+    }
+
+    entries += tab.texts(css(shown))
+  }
+
+  entries.join(" ")
+}

@@ -1,0 +1,48 @@
+.gossip { display: grid; gap: 0.75rem; }
+
+.scraps {
+  display: grid;
+  grid-template-columns: repeat(auto-fill, minmax(14.5rem, 1fr));
+  gap: 0.7rem;
+  margin: 0;
+  padding: 0;
+  list-style: none;
+}
+
+.scrap {
+  display: grid;
+  grid-template-columns: auto 1fr;
+  align-content: center;
+  align-items: center;
+  column-gap: 0.6rem;
+  padding: 0.55rem 0.75rem;
+  border-radius: 3px 14px 4px 10px / 10px 3px 14px 4px;
+  background: #dcecf7;
+  box-shadow: 0 2px 3px #0003;
+  rotate: -0.9deg;
+}
+
+.scrap:nth-child(3n + 2) { background: #fbdfe3; rotate: 0.8deg; }
+.scrap:nth-child(3n) { background: #e0f0d5; rotate: 0.3deg; }
+q { grid-column: 2; font: 1.1rem / 1.2 var(--font-heading); }
+.teller { grid-column: 2; color: #5c554a; font-size: 0.8rem; }
+
+.lengths { margin-top: 0.25rem; color: var(--ink-faint); font-size: 0.9rem; }
+.lengths div { display: grid; grid-template-columns: repeat(10, 1fr); gap: 0.25rem; margin-top: 0.3rem; }
+
+.length {
+  height: 2.4rem;
+  border: 1px solid var(--ruling);
+  border-radius: 6px;
+  background: #fff;
+  color: var(--ink);
+  font-size: 1rem;
+  font-weight: 700;
+  text-align: center;
+}
+
+.length[aria-pressed="true"] {
+  background: linear-gradient(to top left, transparent 47%, var(--pen-red) 48% 52%, transparent 53%);
+  color: #948b78;
+  font-weight: 400;
+}

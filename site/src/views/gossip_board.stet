@@ -1,0 +1,45 @@
+// What's being said about the day's game, and a place to cross off the lengths that it rules out.
+import ../rules/counting { all_lengths }
+import ../state/sheet
+import ../words/names { weekday }
+import ../words/quotes { quote }
+
+pub view GossipBoard() {
+  <section class="gossip">
+    <h2>"{weekday(sheet.today)}’s gossip"</h2>
+    <ul class="scraps" key={sheet.today}>
+      for index in 0..sheet.day.gossip.size { <ScrapOfPaper index={index}/> }
+    </ul>
+    <Lengths/>
+  </section>
+}
+
+view ScrapOfPaper(index: Size) {
+  live said = quote(sheet.puzzle, sheet.today, index)
+
+  <li class="scrap">
+    <q>{@said.text}</q>
+    <span class="teller">
+      {@said.teller.label}
+      if not sheet.puzzle.ring.has(@said.teller) { ", watching" }
+    </span>
+  </li>
+}
+
+view Lengths() {
+  <div class="lengths" role="group" aria-labelledby="lengths-title">
+    <span id="lengths-title">"Cross off the lengths it can’t be"</span>
+    <div>
+      for beats in all_lengths {
+        <button
+          class="plain length"
+          aria-label="Cross off {beats}"
+          aria-pressed={sheet.row.crossed_off.has(beats)}
+          on.click={sheet.toggle_cross(beats)}
+        >
+          "{beats}"
+        </button>
+      }
+    </div>
+  </div>
+}
