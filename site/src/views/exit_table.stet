@@ -5,6 +5,7 @@ import extra/data_table
 import ../rules/counting { Beats, Seat, all_lengths }
 import ../state/sheet
 import ../words/names { ordinal, weekday }
+import ./figures { Portrait }
 
 data Line { day: Size }
 Line is fields.Fields
@@ -19,7 +20,12 @@ pub view ExitTable() {
   live table = data_table.table(@lines, line => "{line.day}", @columns)
 
   <data_table.Table table={@table} label="Who went out when" cards={false} class="exit-table">
-    view header(_, column) { <th scope="col">{column.label}</th> }
+    view header(index, column) {
+      <th scope="col">
+        if sheet.puzzle.ring.get(index - 1) is some(child) { <Portrait child={child}/> }
+        {column.label}
+      </th>
+    }
     view row(_, row) { <GameRow day={row.record.day}/> }
   </data_table.Table>
 }

@@ -24,6 +24,7 @@
 
 .scrap:nth-child(3n + 2) { background: #fbdfe3; rotate: 0.8deg; }
 .scrap:nth-child(3n) { background: #e0f0d5; rotate: 0.3deg; }
+.scrap :global(.portrait) { grid-row: 1 / 3; }
 q { grid-column: 2; font: 1.1rem / 1.2 var(--font-heading); }
 .teller { grid-column: 2; color: #5c554a; font-size: 0.8rem; }
 

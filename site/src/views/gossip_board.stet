@@ -3,6 +3,7 @@ import ../rules/counting { all_lengths }
 import ../state/sheet
 import ../words/names { weekday }
 import ../words/quotes { quote }
+import ./figures { Portrait }
 
 pub view GossipBoard() {
   <section class="gossip">
@@ -18,6 +19,7 @@ view ScrapOfPaper(index: Size) {
   live said = quote(sheet.puzzle, sheet.today, index)
 
   <li class="scrap">
+    <Portrait child={@said.teller}/>
     <q>{@said.text}</q>
     <span class="teller">
       {@said.teller.label}
