@@ -1,5 +1,6 @@
 import ./views/exit_table { ExitTable }
 import ./views/gossip_board { GossipBoard }
+import ./views/playground { Playground }
 
 view Page() {
   <div class="page light">
@@ -17,6 +18,7 @@ view Page() {
         </section>
         <GossipBoard/>
       </div>
+      <Playground/>
     </main>
   </div>
 }

@@ -36,3 +36,10 @@ pub fn read_row(tab: BrowserTab, number: Int) -> Text {
 
   entries.join(" ")
 }
+
+// Taps children in the ring, as in "Ben Gus".
+pub fn tap(tab: BrowserTab, names: Str) {
+  for name in names.split(' ') { tab.click("Count out {name}") }
+}
+
+pub fn read_caption(tab: BrowserTab) -> Text { tab.texts(css(".caption")).join(" ") }

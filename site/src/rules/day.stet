@@ -36,6 +36,11 @@ pub fn Day.fits(self, game: Game, yesterday: Game?) -> Bool {
   has_exits(game, @answer, @shown) and fits_gossip(game, @gossip, yesterday)
 }
 
+// Returns the position of the first scrap that would be false of a game.
+pub fn Day.scrap_against(self, game: Game) -> Size? {
+  @gossip.find_where(scrap => not scrap.is_true(game, @yesterday))
+}
+
 // Keeps whatever is true of the proposed gossip, and adds more until it separates the answer from
 // every other allowed start and length.
 pub fn settle(answer: Game, yesterday: Game?, shown: List<Turn>, proposed: [Scrap]) -> Day {

@@ -33,13 +33,17 @@ pub fn Row.turn_of(self, seat: Seat) -> Turn? { @exits.find(seat) }
 
 pub fn Row.is_printed(self, seat: Seat) -> Bool { @printed.has(seat) }
 
+pub fn Row.can_write(self, seat: Seat, turn: Turn) -> Bool {
+  not @is_printed(seat) and @printed[turn] is none
+}
+
 // Moves a child to a turn, in place of whoever had it. It does nothing if either is printed.
 pub fn Row.write(edit self, seat: Seat, turn: Turn) {
   require turn < @exits.size
   claim @printed == old @printed
   claim @is_printed(seat) or @printed[turn] is not none or @exits[turn] == seat
 
-  if @is_printed(seat) or @printed[turn] is not none { return }
+  if not @can_write(seat, turn) { return }
   @rub_out(seat)
   @exits[turn] = seat
 }
@@ -50,6 +54,11 @@ pub fn Row.rub_out(edit self, seat: Seat) {
 
   if @is_printed(seat) { return }
   if @turn_of(seat) is some(turn) { @exits[turn] = none }
+}
+
+// Whether a number is an allowed length that the player hasn't crossed off.
+pub fn Row.allows(self, number: Int) -> Bool {
+  Beats.of(number) is some(beats) and not @crossed_off.has(beats)
 }
 
 // A length is never both chosen and crossed off, so each of these two undoes the other.

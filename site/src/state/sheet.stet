@@ -1,6 +1,7 @@
 // The puzzle that's open, and what the player has written in its table.
 import ../rules/counting { Beats, Seat, Turn }
 import ../rules/row { Row }
+import ../rules/scene { opening_turn, scene_at }
 import ../rules/setter { set_puzzle }
 import ../rules/verdict { judge }
 
@@ -10,21 +11,58 @@ pub var rows: List<Row> = @puzzle.days.map(it => Row(it))
 // The position of the day that's being worked on. Every change below is made to its row.
 pub var today: Size = 0
 
+// The turn of that day which the ring shows. At the last, only the winner is left.
+pub var turn: Turn = opening_turn(@puzzle.size, @rows[0])
+
 pub live day = @puzzle.days[@today]
 pub live row = @rows[@today]
 pub live verdicts = List.filled_by(@rows.size, i => judge(@puzzle.days[i], @rows[i]))
 pub live verdict = @verdicts[@today]
+pub live scene = scene_at(@puzzle.size, @row, @turn)
+live last_turn: Turn = @puzzle.size - 1
 
-pub fn turn_to(index: Size) { @today = index }
-
-pub fn set_exit(seat: Seat, turn: Turn?) {
-  change(it => if turn is some(chosen) { it.write(seat, chosen) } else { it.rub_out(seat) })
+pub fn turn_to(index: Size) {
+  if index == @today { return }
+  @today = index
+  look_afresh()
 }
 
-pub fn set_start(seat: Seat?) { change(it => it.start = seat) }
+pub fn look_at(chosen: Turn) { @turn = chosen }
+
+fn look_afresh() {
+  @turn = if @verdict is :solved { @last_turn } else { opening_turn(@puzzle.size, @row) }
+}
+
+pub fn set_exit(seat: Seat, exit: Turn?) {
+  change(it => if exit is some(chosen) { it.write(seat, chosen) } else { it.rub_out(seat) })
+}
+
+// The ring goes back to the first count, which is the one that a start decides.
+pub fn set_start(seat: Seat?) {
+  @turn = 0
+  change(it => it.start = seat)
+}
 
 pub fn set_beats(beats: Beats?) { change(it => it.choose_beats(beats)) }
 
 pub fn toggle_cross(beats: Beats) { change(it => it.toggle_cross(beats)) }
 
-fn change(make_change: fn(edit Row)) { make_change(edit @rows[@today]) }
+// A stray tap on the ring mustn't spoil a row that's solved.
+pub fn can_count_out(seat: Seat) -> Bool {
+  if @turn == @last_turn or @scene.out.has(seat) { return false }
+  @row.exits[@turn] == seat or (@verdict is not :solved and @row.can_write(seat, @turn))
+}
+
+// Sends a child out at the turn that the ring shows, and moves on to the next.
+pub fn count_out(seat: Seat) {
+  if not can_count_out(seat) { return }
+  exit = @turn
+  @turn += 1
+  set_exit(seat, exit)
+}
+
+fn change(make_change: fn(edit Row)) {
+  was_solved = @verdict is :solved
+  make_change(edit @rows[@today])
+  if @verdict is :solved and not was_solved { look_afresh() }
+}

@@ -1,0 +1,62 @@
+import test_tabs { BrowserTab, css, open_tab }
+import ./playing { fill, read_caption, read_row, solve_monday, tap }
+
+with test_tabs
+
+fn read_chalk(tab: BrowserTab) -> Text {
+  List.filled_by(5, seat => tab.texts(css(".beats[data-seat='{seat}'] text")).join(" ")).join(" | ")
+}
+
+test "the ring opens at the count after the printed exit" {
+  tab = open_tab("/")
+  expect tab.texts(css(".player .name")) == ["Ben", "Fay", "Gus", "Pip", "Ivy"]
+  expect tab.texts(css(".player.out text")) == ["Fay", "1st"]
+  expect read_chalk(tab) == "4 8 12 |  | 1 5 9 | 2 6 10 | 3 7 11"
+  expect read_caption(tab) == "Beat 1 falls on Gus. Tap whoever was out 2nd."
+}
+
+test "choosing a start chalks the first count, with the chosen length marked" {
+  tab = open_tab("/")
+  tab.click("Cross off 9")
+  fill(tab, "Monday", "Start Ivy, Beats 4")
+  expect read_chalk(tab) == "2 7 12 | 3 8 | 4 9 | 5 10 | 1 6 11"
+  expect tab.texts(css(".beats .chosen text")) == ["4"]
+  expect tab.texts(css(".beats .ruled_out text")) == ["2", "9", "1"]
+  expect read_caption(tab)
+    == "Beat 1 falls on Ivy. The last beat has to land on Fay, who was out 1st."
+}
+
+test "tapping the children in order fills in the row" {
+  tab = open_tab("/")
+  tap(tab, "Ben Gus")
+  tab.press_in("Count out Ivy", "enter")
+  expect read_row(tab, 1) == "2nd 1st 3rd Won 4th ? ?"
+  expect tab.texts(css(".turn b")) == ["Fay", "Ben", "Gus", "Ivy"]
+  expect tab.texts(css(".winner .name")) == ["Pip"]
+}
+
+test "a second tap, or a tap against a printed exit, writes nothing" {
+  tab = open_tab("/")
+  tap(tab, "Pip Fay Ben Ben")
+  tab.click("1st count")
+  tap(tab, "Gus")
+  expect read_row(tab, 1) == "2nd 1st ? Won ? ? ?"
+}
+
+test "a solved row can be stepped through, but a tap can't spoil it" {
+  tab = open_tab("/")
+  solve_monday(tab)
+  tab.click("2nd count")
+  tap(tab, "Ivy Ben")
+  expect tab.texts(css(".player.out .name")) == ["Ben", "Fay"]
+  expect read_caption(tab) == "Monday is solved! Pip rigged it with 4 beats from Pip."
+}
+
+test "a row that's wrong is told why" {
+  tab = open_tab("/")
+  fill(tab, "Monday", "Ben 2nd, Ivy 3rd, Gus 4th, Start Pip, Beats 4")
+  expect read_caption(tab) == "Not quite: 4 beats from Pip would send Gus out 3rd."
+  fill(tab, "Monday", "Gus 2nd, Ben 4th, Start Gus, Beats 5")
+  expect read_caption(tab)
+    == "That counts out properly, but Ada’s gossip says it isn’t what happened."
+}

@@ -1,0 +1,24 @@
+.playground { display: grid; grid-template-columns: minmax(0, 1fr); gap: 0.5rem; text-align: center; }
+.turns { display: flex; justify-content: center; gap: 0.3rem; }
+
+.turn {
+  display: grid;
+  flex: 0 1 4.6rem;
+  justify-content: center;
+  gap: 0;
+  padding: 0.25rem 0;
+  border: 2px dashed #ffffff38;
+  border-radius: 8px;
+  background: none;
+  color: var(--chalk);
+  line-height: 1.2;
+  text-align: center;
+  outline-color: var(--chalk-blue);
+}
+
+.turn:hover { background: #ffffff14; }
+.turn small { color: var(--chalk-faint); font-size: 0.72rem; }
+.turn.written { color: var(--chalk-blue); }
+.turn[aria-pressed="true"] { border: 2px solid var(--chalk-yellow); }
+
+.caption { min-height: 2.6em; font: 1.2rem / 1.3 var(--font-heading); text-wrap: balance; }

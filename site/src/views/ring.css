@@ -1,0 +1,42 @@
+.ring {
+  display: block;
+  width: 100%;
+  max-height: max(22rem, 100svh - 17.5rem);
+  overflow: visible;
+  user-select: none;
+  -webkit-tap-highlight-color: transparent;
+}
+
+.line { fill: none; stroke: var(--chalk); stroke-width: 3; stroke-linecap: round; stroke-linejoin: round; opacity: 0.45; }
+.retraced { stroke-width: 2; stroke-dasharray: 90 14 30 40 160 22; opacity: 0.25; }
+
+.player { outline: none; cursor: pointer; transition: translate 0.45s ease-in-out; }
+.player.idle { cursor: default; }
+.halo { fill: transparent; transition: fill 0.15s; }
+.player:focus-visible .halo { stroke: var(--chalk-blue); stroke-width: 3; }
+
+@media (hover: hover) {
+  .player:not(.idle):hover .halo { fill: #ffffff1a; }
+}
+
+.body { translate: 0 -20px; transition: scale 0.45s, translate 0.45s, opacity 0.45s; }
+.smallest .body { scale: 0.76; translate: 0 -12px; }
+.out .body { scale: 0.72; translate: 0 -12px; opacity: 0.7; }
+.winner .body { scale: 1.7; translate: 0 -22px; }
+.crown { fill: #ffc933; stroke: #9a6b00; stroke-width: 1.2; stroke-linejoin: round; }
+.exit { fill: var(--chalk-pink); font-size: 18px; font-weight: 700; text-anchor: middle; paint-order: stroke; stroke: var(--tarmac); stroke-width: 5; }
+
+.beats circle { fill: none; }
+.beats text { fill: var(--chalk); font-size: 18px; font-weight: 700; text-anchor: middle; }
+.beats .ruled_out text { font-weight: 400; opacity: 0.45; }
+.beats .chosen circle { fill: var(--chalk-yellow); }
+.beats .chosen text { fill: var(--ink); }
+
+.hand { stroke: #1b2028; stroke-width: 2; stroke-linecap: round; stroke-linejoin: round; transition: rotate 0.2s ease-out; }
+.glove { fill: var(--chalk); }
+.creases { fill: none; }
+.cuff { fill: var(--chalk-yellow); }
+
+@media (prefers-reduced-motion: reduce) {
+  .player, .body, .hand { transition: none; }
+}

@@ -1,0 +1,108 @@
+// The ring of children, with the beats chalked in front of them and the hand in the middle.
+import math { tau }
+import ../rules/children { smallest }
+import ../rules/counting { Seat }
+import ../state/sheet
+import ../words/names { ordinal }
+import ./figures { Figure, Mood }
+
+// These are distances from the middle of the ring.
+const chalk_radius = 102.0
+const ring_radius = 180.0
+const outside_radius = 226.0
+
+pub view Ring() {
+  <svg class="ring" viewBox="-270 -262 540 524" role="group" aria-label="The ring">
+    <circle class="line" r={ring_radius}/>
+    <circle class="line retraced" r={ring_radius + 3.0} cx="2" cy="-1"/>
+    for seat in 0..sheet.puzzle.size {
+      <path
+        class="line"
+        d="M-6 -8L5 0L-6 8"
+        transform="rotate({degrees(seat) + degrees(1) / 2.0}) translate(0 {-ring_radius})"
+      />
+      <ChalkedBeats seat={seat}/>
+    }
+    if sheet.scene.first_beat is some(seat) { <Hand seats_turned={seat}/> }
+    for seat in 0..sheet.puzzle.size { <Player seat={seat}/> }
+  </svg>
+}
+
+fn degrees(seats: Int) -> F64 { 360.0 * F64(seats) / F64(sheet.puzzle.size) }
+
+// Seat 0 is at the top.
+fn place(seat: Seat, radius: F64) -> (F64, F64) {
+  angle = tau * F64(seat) / F64(sheet.puzzle.size)
+  ((radius * angle.sin()).round(), (-radius * angle.cos()).round())
+}
+
+view Player(seat: Seat) {
+  live child = sheet.puzzle.ring[seat]
+  live is_out = sheet.scene.out.has(seat)
+  live is_winner = not @is_out and sheet.scene.out.size == sheet.puzzle.size - 1
+  live mood: Mood = if @is_out { :glum } else if @is_winner { :gleeful } else { :smiling }
+  live at =
+    place(seat, if @is_out { outside_radius } else if @is_winner { 0.0 } else { ring_radius })
+
+  <g
+    class="player"
+    class.out={@is_out}
+    class.winner={@is_winner}
+    class.smallest={@child == smallest}
+    style.translate="{@at.0}px {@at.1}px"
+    role="button"
+    tabindex="0"
+    aria-label="Count out {@child.label}"
+    class.idle={not sheet.can_count_out(seat)}
+    on.click={sheet.count_out(seat)}
+    on.keydown.enter={sheet.count_out(seat)}
+    on.keydown.space.prevent={sheet.count_out(seat)}
+  >
+    <circle class="halo" r="48"/>
+    <g class="body">
+      <Figure child={@child} mood={@mood}/>
+      if @is_winner {
+        <path class="crown" d="M-13 -14L-17 -33L-7 -25L0 -37L7 -25L17 -33L13 -14Z"/>
+      }
+    </g>
+    if @is_out and sheet.row.turn_of(seat) is some(turn) {
+      <text class="exit" x={if @at.0 < 0.0 { -24 } else { 24 }} y="-25">
+        {ordinal(turn)}
+      </text>
+    }
+  </g>
+}
+
+// The numbers are in rows of up to three, centered on their place.
+view ChalkedBeats(seat: Seat) {
+  live beats = sheet.scene.beats_on(sheet.puzzle.size, seat)
+  live at = place(seat, chalk_radius)
+
+  <g class="beats" data-seat={seat} transform="translate({@at.0} {@at.1})">
+    across = if @beats.size > 4 { 3 } else { 2 }
+    rows = @beats.size.ceil_div(across)
+    for i, beat in @beats key i {
+      in_row = min(across, @beats.size - i / across * across)
+      <g
+        class.chosen={sheet.row.beats == beat}
+        class.ruled_out={not sheet.row.allows(beat)}
+        transform="translate({i % across * 24 - (in_row - 1) * 12} {i / across * 24 - (rows - 1) * 12})"
+      >
+        <circle r="13"/>
+        <text y="6">"{beat}"</text>
+      </g>
+    }
+  </g>
+}
+
+// It's drawn pointing up, at seat 0.
+view Hand(seats_turned: Int) {
+  <g class="hand" style.rotate="{degrees(seats_turned)}deg">
+    <path
+      class="glove"
+      d="M-15 26Q-25 16 -30 2Q-33 -8 -26 -9Q-20 -9 -15 1L-8 -8V-57A7.5 7.5 0 0 1 7 -57V-22Q15 -27 18 -17Q27 -20 28 -9Q36 -10 35 1Q34 18 21 26Z"
+    />
+    <path class="creases" d="M7 -22V-7M18 -17V-4M28 -9L27 1"/>
+    <rect class="cuff" x="-19" y="25" width="44" height="14" rx="4"/>
+  </g>
+}
