@@ -32,3 +32,16 @@ html {
     radial-gradient(#00000026 1px, transparent 1.5px) 5px 9px / 13px 11px,
     var(--tarmac);
 }
+
+/* These buttons are drawn on the tarmac. */
+button.chalk {
+  border: 2px solid #ffffff59;
+  background: none;
+  box-shadow: none;
+  color: var(--chalk);
+  font-weight: 700;
+  outline-color: var(--chalk-blue);
+}
+
+button.chalk:hover:enabled { background: #ffffff1a; }
+button.chalk:disabled { opacity: 0.4; }

@@ -1,9 +1,10 @@
 // The puzzle that's open, and what the player has written in its table.
 import ../rules/counting { Beats, Seat, Turn }
 import ../rules/row { Row }
-import ../rules/scene { opening_turn, scene_at }
+import ../rules/scene { Scene, opening_turn, scene_at }
 import ../rules/setter { set_puzzle }
-import ../rules/verdict { judge }
+import ../rules/verdict { completed_game, judge }
+import ./show
 
 pub var puzzle = set_puzzle(:infants, 1)
 pub var rows: List<Row> = @puzzle.days.map(it => Row(it))
@@ -12,14 +13,22 @@ pub var rows: List<Row> = @puzzle.days.map(it => Row(it))
 pub var today: Size = 0
 
 // The turn of that day which the ring shows. At the last, only the winner is left.
-pub var turn: Turn = opening_turn(@puzzle.size, @rows[0])
+var turn: Turn = opening_turn(@puzzle.size, @rows[0])
 
 pub live day = @puzzle.days[@today]
 pub live row = @rows[@today]
 pub live verdicts = List.filled_by(@rows.size, i => judge(@puzzle.days[i], @rows[i]))
 pub live verdict = @verdicts[@today]
-pub live scene = scene_at(@puzzle.size, @row, @turn)
 live last_turn: Turn = @puzzle.size - 1
+
+// While the hand is acting, the ring follows it.
+pub live shown_turn = show.frame?.beat.turn else @turn
+
+pub live scene = if show.frame is some(frame) {
+  Scene { out: frame.game.order[..frame.beat.turn] }
+} else {
+  scene_at(@puzzle.size, @row, @turn)
+}
 
 pub fn turn_to(index: Size) {
   if index == @today { return }
@@ -27,10 +36,20 @@ pub fn turn_to(index: Size) {
   look_afresh()
 }
 
-pub fn look_at(chosen: Turn) { @turn = chosen }
+pub fn look_at(chosen: Turn) {
+  show.stop()
+  @turn = chosen
+}
 
 fn look_afresh() {
-  @turn = if @verdict is :solved { @last_turn } else { opening_turn(@puzzle.size, @row) }
+  look_at(if @verdict is :solved { @last_turn } else { opening_turn(@puzzle.size, @row) })
+}
+
+// The hand stops at the first count that the row has wrong, and leaves the ring showing that one.
+pub fn act_out() {
+  game = completed_game(@day, @row) else return
+  @turn = if @verdict is :miscounted(wrong) { wrong } else { @last_turn }
+  show.start(game, @turn)
 }
 
 pub fn set_exit(seat: Seat, exit: Turn?) {
@@ -49,7 +68,7 @@ pub fn toggle_cross(beats: Beats) { change(it => it.toggle_cross(beats)) }
 
 // A stray tap on the ring mustn't spoil a row that's solved.
 pub fn can_count_out(seat: Seat) -> Bool {
-  if @turn == @last_turn or @scene.out.has(seat) { return false }
+  if show.frame is not none or @turn == @last_turn or @scene.out.has(seat) { return false }
   @row.exits[@turn] == seat or (@verdict is not :solved and @row.can_write(seat, @turn))
 }
 
@@ -62,7 +81,8 @@ pub fn count_out(seat: Seat) {
 }
 
 fn change(make_change: fn(edit Row)) {
+  show.stop()
   was_solved = @verdict is :solved
   make_change(edit @rows[@today])
-  if @verdict is :solved and not was_solved { look_afresh() }
+  if @verdict is :solved and not was_solved { act_out() }
 }

@@ -21,4 +21,8 @@
 .turn.written { color: var(--chalk-blue); }
 .turn[aria-pressed="true"] { border: 2px solid var(--chalk-yellow); }
 
-.caption { min-height: 2.6em; font: 1.2rem / 1.3 var(--font-heading); text-wrap: balance; }
+.words { min-height: 3.4rem; align-content: center; }
+.words p { font: 1.2rem / 1.3 var(--font-heading); text-wrap: balance; }
+.rhyme span { color: var(--chalk-faint); font-size: 1.3rem; font-style: italic; }
+.rhyme .now { color: var(--chalk-yellow); text-decoration: underline 3px; text-underline-offset: 5px; }
+.buttons { display: flex; flex-wrap: wrap; justify-content: center; gap: 0.6rem; }

@@ -1,8 +1,11 @@
 // The ring, with the day's exits in order and a line that says what's going on.
+import icons { Icon }
 import ../rules/counting { Turn }
 import ../state/sheet
+import ../state/show
 import ../words/captions { caption }
 import ../words/names { ordinal }
+import ../words/rhymes { rhyme }
 import ./ring { Ring }
 
 pub view Playground() {
@@ -11,8 +14,39 @@ pub view Playground() {
       for turn in 0..sheet.puzzle.size - 1 { <TurnButton turn={turn}/> }
     </div>
     <Ring/>
-    <p class="caption" role="status">{caption(sheet.puzzle, sheet.today, sheet.row, sheet.turn)}</p>
+    <Caption/>
+    <div class="buttons"><ActButton/></div>
   </section>
+}
+
+// A screen reader hears the verdict at once, and isn't made to listen to every beat.
+view Caption() {
+  <div class="words">
+    if show.frame is some(frame) {
+      <p class="rhyme">
+        for i, word in rhyme(frame.game.beats) key i {
+          <span class.now={i + 1 == frame.beat.number}>{word}</span>
+          " "
+        }
+      </p>
+    }
+    <p class="caption" class.sr-only={show.frame is not none} role="status">
+      {caption(sheet.puzzle, sheet.today, sheet.row, sheet.shown_turn)}
+    </p>
+  </div>
+}
+
+view ActButton() {
+  live is_acting = show.frame is not none
+
+  <button
+    class="chalk"
+    disabled={sheet.verdict is :unfinished}
+    on.click={if @is_acting { show.stop() } else { sheet.act_out() }}
+  >
+    <Icon name={if @is_acting { icons.skip_forward } else { icons.pointer }}/>
+    if @is_acting { "Skip" } else { "Act it out" }
+  </button>
 }
 
 view TurnButton(turn: Turn) {
@@ -20,7 +54,7 @@ view TurnButton(turn: Turn) {
     class="plain turn"
     class.written={sheet.row.printed[turn] is none}
     aria-label="{ordinal(turn)} count"
-    aria-pressed={turn == sheet.turn}
+    aria-pressed={turn == sheet.shown_turn}
     on.click={sheet.look_at(turn)}
   >
     <small>"{ordinal(turn)} out"</small>

@@ -13,6 +13,7 @@
 .player { outline: none; cursor: pointer; transition: translate 0.45s ease-in-out; }
 .player.idle { cursor: default; }
 .halo { fill: transparent; transition: fill 0.15s; }
+.player.pointed_at .halo { fill: #ffd96645; }
 .player:focus-visible .halo { stroke: var(--chalk-blue); stroke-width: 3; }
 
 @media (hover: hover) {
@@ -33,6 +34,7 @@
 .beats .chosen text { fill: var(--ink); }
 
 .hand { stroke: #1b2028; stroke-width: 2; stroke-linecap: round; stroke-linejoin: round; transition: rotate 0.2s ease-out; }
+.hand.reaching { transform: translateY(-44px) scale(1.2); transition-duration: 0.16s; }
 .glove { fill: var(--chalk); }
 .creases { fill: none; }
 .cuff { fill: var(--chalk-yellow); }

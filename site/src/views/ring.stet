@@ -3,6 +3,7 @@ import math { tau }
 import ../rules/children { smallest }
 import ../rules/counting { Seat }
 import ../state/sheet
+import ../state/show
 import ../words/names { ordinal }
 import ./figures { Figure, Mood }
 
@@ -23,7 +24,11 @@ pub view Ring() {
       />
       <ChalkedBeats seat={seat}/>
     }
-    if sheet.scene.first_beat is some(seat) { <Hand seats_turned={seat}/> }
+    if show.frame is some(frame) {
+      <Hand seats_turned={frame.beat.seats_turned} is_reaching={true}/>
+    } else if sheet.scene.first_beat is some(seat) {
+      <Hand seats_turned={seat} is_reaching={false}/>
+    }
     for seat in 0..sheet.puzzle.size { <Player seat={seat}/> }
   </svg>
 }
@@ -40,13 +45,25 @@ view Player(seat: Seat) {
   live child = sheet.puzzle.ring[seat]
   live is_out = sheet.scene.out.has(seat)
   live is_winner = not @is_out and sheet.scene.out.size == sheet.puzzle.size - 1
-  live mood: Mood = if @is_out { :glum } else if @is_winner { :gleeful } else { :smiling }
+  live is_pointed_at = show.frame?.beat.seat == seat
+  live is_caught = @is_pointed_at and show.frame?.beat.number == show.frame?.game.beats
+  live mood: Mood = if @is_out {
+    :glum
+  } else if @is_caught {
+    :startled
+  } else if @is_winner {
+    :gleeful
+  } else {
+    :smiling
+  }
+
   live at =
     place(seat, if @is_out { outside_radius } else if @is_winner { 0.0 } else { ring_radius })
 
   <g
     class="player"
     class.out={@is_out}
+    class.pointed_at={@is_pointed_at}
     class.winner={@is_winner}
     class.smallest={@child == smallest}
     style.translate="{@at.0}px {@at.1}px"
@@ -96,8 +113,8 @@ view ChalkedBeats(seat: Seat) {
 }
 
 // It's drawn pointing up, at seat 0.
-view Hand(seats_turned: Int) {
-  <g class="hand" style.rotate="{degrees(seats_turned)}deg">
+view Hand(seats_turned: Int, is_reaching: Bool) {
+  <g class="hand" class.reaching={is_reaching} style.rotate="{degrees(seats_turned)}deg">
     <path
       class="glove"
       d="M-15 26Q-25 16 -30 2Q-33 -8 -26 -9Q-20 -9 -15 1L-8 -8V-57A7.5 7.5 0 0 1 7 -57V-22Q15 -27 18 -17Q27 -20 28 -9Q36 -10 35 1Q34 18 21 26Z"

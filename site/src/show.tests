@@ -1,0 +1,61 @@
+import test_tabs { BrowserTab, css, open_tab, wait }
+import ./playing { fill, read_caption, read_row, solve_monday, tap }
+
+with test_tabs
+
+// Returns each word of the show, with the child that it falls on.
+fn watch(tab: BrowserTab) -> Text {
+  var seen = List<Text>()
+  while tab.is_visible("Skip") {
+    beat = (tab.texts(css(".rhyme .now")) + tab.texts(css(".pointed_at .name"))).join(" ")
+    if seen.last() != beat { seen.push(beat) }
+    wait(100ms)
+  }
+
+  seen.join(" ")
+}
+
+test "solving a row has the hand act it out, a word to a child" {
+  tab = open_tab("/")
+  expect tab.is_disabled("Act it out")
+  solve_monday(tab)
+  expect watch(tab)
+    == [
+      "Ip, Pip dip, Ivy you Ben skip! Fay",
+      "Ip, Gus dip, Pip you Ivy skip! Ben",
+      "Ip, Gus dip, Pip you Ivy skip! Gus",
+      "Ip, Pip dip, Ivy you Pip skip! Ivy",
+    ].join(" ")
+  expect tab.texts(css(".winner .name")) == ["Pip"]
+}
+
+test "the hand keeps turning clockwise past the top of the ring" {
+  tab = open_tab("/")
+  solve_monday(tab)
+  wait(100ms)
+  for angle in [216, 288, 360, 432] {
+    expect tab.attribute(css(".hand"), "style") == "rotate: {angle}deg;"
+    wait(400ms)
+  }
+}
+
+test "a wrong row is acted out as far as its first mistake" {
+  tab = open_tab("/")
+  fill(tab, "Monday", "Gus 2nd, Ben 3rd, Ivy 4th, Start Pip, Beats 4")
+  tab.click("Act it out")
+  tap(tab, "Ivy")
+  expect watch(tab) == "Ip, Pip dip, Ivy you Ben skip! Fay Ip, Gus dip, Pip you Ivy skip! Ben"
+  expect read_caption(tab) == "Not quite: 4 beats from Pip would send Ben out 2nd."
+  expect tab.texts(css(".turn[aria-pressed=true] small")) == ["2nd out"]
+  expect read_row(tab, 1) == "3rd 1st 2nd Won 4th Pip 4"
+}
+
+test "the show stops for good when it's interrupted" {
+  tab = open_tab("/")
+  solve_monday(tab)
+  wait(1s)
+  expect tab.count(css(".pointed_at")) == 1
+  tab.click(each("Skip", "Tuesday", "2nd count", "Cross off 4"))
+  wait(2s)
+  expect tab.count(css(".pointed_at")) == 0 and tab.is_visible("Act it out")
+}
