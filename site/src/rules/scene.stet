@@ -8,7 +8,7 @@ pub data Scene { out: List<Seat>, first_beat: Seat? = none }
 pub fn scene_at(children: RingSize, row: Row, turn: Turn) -> Scene {
   out = out_before(children, row, turn)
   if turn == 0 { return Scene { out, first_beat: row.start } }
-  if out.size < turn { return Scene { out } }
+  if out.size < turn or turn == children - 1 { return Scene { out } }
   latest = row.exits[turn - 1] else return Scene { out }
   Scene { first_beat: next_in(children, out, seat_after(children, latest)), out }
 }

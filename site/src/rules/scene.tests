@@ -22,3 +22,7 @@ test "a gap stops the count, unless the end of the row shows who was left" {
   row.write(1, 3)
   expect scene_at(5, row, 3) == Scene { out: [0, 2, 4], first_beat: 1 }
 }
+
+test "there's nothing to count once only the winner is left" {
+  expect scene_at(5, filled_row(0, 3, [2, 0, 4, 1]), 4) == Scene { out: [2, 0, 4, 1] }
+}
