@@ -44,4 +44,11 @@ button.chalk {
 }
 
 button.chalk:hover:enabled { background: #ffffff1a; }
+
+button.chalk:is(.bright, [aria-pressed="true"]):enabled {
+  border-color: var(--chalk-yellow);
+  background: var(--chalk-yellow);
+  color: var(--ink);
+}
+
 button.chalk:disabled { opacity: 0.4; }

@@ -15,6 +15,7 @@
   margin-bottom: 1rem;
 }
 
+.controls { display: flex; flex-wrap: wrap; align-items: center; gap: 0.5rem; }
 h1 { font-size: clamp(1.6rem, 3vw, 2.2rem); line-height: 1.15; }
 h1 em { color: var(--chalk-yellow); }
 hgroup p { color: var(--chalk-faint); }

@@ -18,6 +18,14 @@ pub fn solve_monday(tab: BrowserTab) {
   fill(tab, "Monday", "Ben 2nd, Gus 3rd, Ivy 4th, Start Pip, Beats 4")
 }
 
+pub fn solve_tuesday(tab: BrowserTab) {
+  fill(tab, "Tuesday", "Ivy 3rd, Fay 4th, Start Ben, Beats 3")
+}
+
+pub fn solve_wednesday(tab: BrowserTab) {
+  fill(tab, "Wednesday", "Ben 1st, Ivy 2nd, Fay 4th, Start Pip, Beats 8")
+}
+
 // Reads a row of the table, where Monday is 1.
 pub fn read_row(tab: BrowserTab, number: Int) -> Text {
   cells = "tbody tr:nth-child({number}) td"

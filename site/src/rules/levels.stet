@@ -8,6 +8,9 @@ pub table Level | label: Str | children: RingSize | trials: Int {
   seniors       | "Seniors"  | 8                  | 5
 }
 
+// Each week is a puzzle of its own. The limit keeps its number short enough to show.
+pub type Week = Int where 1 <= it <= 9999
+
 // Which exits are printed in a day's row, besides the winner.
 pub type Foothold = first_two | first | later
 

@@ -4,9 +4,11 @@ import ../rules/row { Row }
 import ../rules/scene { Scene, opening_turn, scene_at }
 import ../rules/setter { set_puzzle }
 import ../rules/verdict { completed_game, judge }
+import ./address { Choice }
 import ./show
 
-pub var puzzle = set_puzzle(:infants, 1)
+pub var choice = address.chosen() else Choice {}
+pub var puzzle = set_puzzle(@choice.level, @choice.week)
 pub var rows: List<Row> = @puzzle.days.map(it => Row(it))
 
 // The position of the day that's being worked on. Every change below is made to its row.
@@ -28,6 +30,24 @@ pub live scene = if show.frame is some(frame) {
   Scene { out: frame.game.order[..frame.beat.turn] }
 } else {
   scene_at(@puzzle.size, @row, @turn)
+}
+
+// This is none once the whole week is solved.
+pub live next_unsolved = @verdicts.find_where(it => it is not :solved)
+
+task keep_address {
+  restart on @choice
+
+  address.show(@choice)
+}
+
+pub fn open(chosen: Choice) {
+  if chosen == @choice { return }
+  @choice = chosen
+  @puzzle = set_puzzle(chosen.level, chosen.week)
+  @rows = @puzzle.days.map(it => Row(it))
+  @today = 0
+  look_afresh()
 }
 
 pub fn turn_to(index: Size) {

@@ -4,7 +4,7 @@ import ../rules/counting { Turn }
 import ../state/sheet
 import ../state/show
 import ../words/captions { caption }
-import ../words/names { ordinal }
+import ../words/names { ordinal, weekday }
 import ../words/rhymes { rhyme }
 import ./ring { Ring }
 
@@ -15,7 +15,10 @@ pub view Playground() {
     </div>
     <Ring/>
     <Caption/>
-    <div class="buttons"><ActButton/></div>
+    <div class="buttons">
+      <ActButton/>
+      if sheet.verdict is :solved { <OnwardButton/> }
+    </div>
   </section>
 }
 
@@ -47,6 +50,14 @@ view ActButton() {
     <Icon name={if @is_acting { icons.skip_forward } else { icons.pointer }}/>
     if @is_acting { "Skip" } else { "Act it out" }
   </button>
+}
+
+view OnwardButton() {
+  if sheet.next_unsolved is some(day) {
+    <button class="chalk bright" on.click={sheet.turn_to(day)}>"On to {weekday(day)}"</button>
+  } else if sheet.choice.weeks_later(1) is some(next) {
+    <button class="chalk bright" on.click={sheet.open(next)}>"On to week {next.week}"</button>
+  }
 }
 
 view TurnButton(turn: Turn) {

@@ -1,0 +1,44 @@
+import test_tabs { css, open_tab }
+import ./playing { read_row, solve_monday, solve_tuesday, solve_wednesday }
+
+with test_tabs
+
+test "a harder level has more children and more games" {
+  tab = open_tab("/")
+  tab.click("Seniors")
+  expect (tab.count(css(".player")), tab.count(css("tbody tr"))) == (8, 5)
+  tab.click("Friday")
+  tab.click("7th count")
+  tab.click("Juniors")
+  expect (tab.count(css(".player")), tab.count(css("tbody tr"))) == (6, 4)
+  expect tab.is_visible("Monday’s gossip")
+}
+
+test "the address opens the same puzzle for a friend" {
+  tab = open_tab("/")
+  tab.click("Juniors")
+  tab.click("Next week")
+  expect tab.address() == "/?level=juniors&week=2"
+  friend = open_tab(tab.address(), browser: "friend")
+  expect friend.is_visible("Week 2") and friend.screen() == tab.screen()
+}
+
+test "an address that names no puzzle opens the first" {
+  tab = open_tab(
+    each("/?level=teachers&week=2", "/?level=juniors&week=0", "/?level=juniors&week=x")
+  )
+  expect tab.address() == "/?level=infants&week=1" and tab.is_disabled("Previous week")
+}
+
+test "a solved row leads on to one that isn't, and the last to next week" {
+  tab = open_tab("/")
+  solve_tuesday(tab)
+  tab.click("On to Monday")
+  solve_monday(tab)
+  tab.click("On to Wednesday")
+  expect tab.is_visible("Wednesday’s gossip")
+  solve_wednesday(tab)
+  tab.click("On to week 2")
+  expect tab.is_visible("Week 2") and tab.is_disabled("Act it out")
+  expect read_row(tab, 1).ends_with("? ?")
+}
