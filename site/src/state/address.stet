@@ -1,8 +1,10 @@
 // The address names the puzzle that's open, so that it can be sent to a friend.
+import json { Json }
 import router
 import ../rules/levels { Level, Week }
 
 pub data Choice { level: Level = :infants, week: Week = 1 }
+pub Choice is Json
 
 pub fn Choice.weeks_later(self, weeks: Int) -> Choice? {
   Choice { level: @level, week: try Week.of(@week + weeks) }

@@ -5,17 +5,18 @@ import ../rules/scene { Scene, opening_turn, scene_at }
 import ../rules/setter { set_puzzle }
 import ../rules/verdict { completed_game, judge }
 import ./address { Choice }
+import ./satchel
 import ./show
 
-pub var choice = address.chosen() else Choice {}
+pub var choice = address.chosen() else satchel.latest()
 pub var puzzle = set_puzzle(@choice.level, @choice.week)
-pub var rows: List<Row> = @puzzle.days.map(it => Row(it))
+pub var rows: List<Row> = satchel.load_rows(@choice, @puzzle)
 
 // The position of the day that's being worked on. Every change below is made to its row.
 pub var today: Size = 0
 
 // The turn of that day which the ring shows. At the last, only the winner is left.
-var turn: Turn = opening_turn(@puzzle.size, @rows[0])
+var turn: Turn = 0
 
 pub live day = @puzzle.days[@today]
 pub live row = @rows[@today]
@@ -35,18 +36,29 @@ pub live scene = if show.frame is some(frame) {
 // This is none once the whole week is solved.
 pub live next_unsolved = @verdicts.find_where(it => it is not :solved)
 
-task keep_address {
-  restart on @choice
+task open_first_puzzle { resume() }
 
-  address.show(@choice)
+task follow_other_tabs {
+  restart on satchel.outside_changes
+
+  saved = satchel.load_rows(@choice, @puzzle)
+  if saved == @rows { return }
+  @rows = saved
+  look_afresh()
 }
 
 pub fn open(chosen: Choice) {
   if chosen == @choice { return }
   @choice = chosen
   @puzzle = set_puzzle(chosen.level, chosen.week)
-  @rows = @puzzle.days.map(it => Row(it))
-  @today = 0
+  @rows = satchel.load_rows(@choice, @puzzle)
+  resume()
+}
+
+fn resume() {
+  address.show(@choice)
+  satchel.bookmark(@choice)
+  @today = @next_unsolved else 0
   look_afresh()
 }
 
@@ -104,5 +116,6 @@ fn change(make_change: fn(edit Row)) {
   show.stop()
   was_solved = @verdict is :solved
   make_change(edit @rows[@today])
+  satchel.save_rows(@choice, @rows)
   if @verdict is :solved and not was_solved { act_out() }
 }

@@ -1,6 +1,6 @@
 import icons { Icon }
 import ../rules/levels { Level }
-import ../state/address { Choice }
+import ../state/satchel
 import ../state/sheet
 
 pub view WeekPicker() {
@@ -9,7 +9,7 @@ pub view WeekPicker() {
       <button
         class="chalk"
         aria-pressed={level == sheet.choice.level}
-        on.click={sheet.open(Choice { ..sheet.choice, level })}
+        on.click={sheet.open(satchel.latest_at(level))}
       >
         {level.label}
       </button>
