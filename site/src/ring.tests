@@ -58,5 +58,5 @@ test "a row that's wrong is told why" {
   expect read_caption(tab) == "Not quite: 4 beats from Pip would send Gus out 3rd."
   fill(tab, "Monday", "Gus 2nd, Ben 4th, Start Gus, Beats 5")
   expect read_caption(tab)
-    == "That counts out properly, but Ada’s gossip says it isn’t what happened."
+    == "That counts out properly, but Ada says, “That rhyme had an even number of beats. I marched to it.”"
 }

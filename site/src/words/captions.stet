@@ -5,7 +5,7 @@ import ../rules/row { Row }
 import ../rules/scene { scene_at }
 import ../rules/verdict { completed_game, judge }
 import ./names { ordinal, weekday }
-import ./quotes { quote }
+import ./quotes { cite }
 
 // Gives the verdict on a row that's complete, and otherwise says what to do at this turn.
 pub fn caption(puzzle: Puzzle, today: Size, row: Row, turn: Turn) -> Text {
@@ -19,7 +19,7 @@ pub fn caption(puzzle: Puzzle, today: Size, row: Row, turn: Turn) -> Text {
       "Not quite: {count} would send {puzzle.name(game.order[wrong])} out {ordinal(wrong)}."
     :contradicted => {
       broken = day.scrap_against(game) else panic("a row always has its printed exits")
-      "That counts out properly, but {quote(puzzle, today, broken).teller.label}’s gossip says it isn’t what happened."
+      "That counts out properly, but {cite(puzzle, today, broken)}"
     }
   }
 }

@@ -24,6 +24,11 @@ pub fn quote(puzzle: Puzzle, day: Size, index: Size) -> Quote {
   Quote { teller: onlookers[(day * 2 + index) % onlookers.size], text }
 }
 
+pub fn cite(puzzle: Puzzle, day: Size, index: Size) -> Text {
+  said = quote(puzzle, day, index)
+  "{said.teller.label} says, “{said.text}”"
+}
+
 fn length_line(scrap: LengthScrap, yesterday: Str) -> Line {
   text: Text = match scrap {
     :odd => "That rhyme had an odd number of beats. I clapped along."

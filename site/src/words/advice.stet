@@ -1,0 +1,45 @@
+// Gives the reason for a hint.
+import ../rules/counting { Beats }
+import ../rules/hints { Hint }
+import ../rules/puzzle { Puzzle }
+import ./names { ordinal }
+import ./quotes { cite }
+
+pub fn explain(hint: Hint, puzzle: Puzzle, today: Size) -> Text {
+  day = puzzle.days[today]
+  names = day.answer.order.map(seat => "{puzzle.name(seat)}")
+  printed_exit = "{names[day.shown[0]]} out {ordinal(day.shown[0])}"
+  match hint {
+    :wrong_beats(beats) => "It wasn’t {beats} beats, so that’s crossed off."
+    :wrong_start(seat) => "It didn’t start on {puzzle.name(seat)}, so that’s rubbed out."
+    :wrong_exit(seat, turn) =>
+      "{puzzle.name(seat)} wasn’t out {ordinal(turn)}, so that’s rubbed out."
+    :wrong_cross(beats) => "You crossed off {beats} too soon. Nothing rules it out."
+    :against_gossip(scrap, lengths) =>
+      "{cite(puzzle, today, scrap)} So it can’t be {either(lengths)}."
+    :against_exits(lengths) => "Once {names[0]} is out, the last beat has to land on {names[1]}. So it can’t be {either(lengths)}."
+    :against_count(game) => {
+      scrap = day.scrap_against(game) else panic("only the answer fits the clues")
+      supposing = "To send {printed_exit}, {game.beats} beats would have to start on {puzzle.name(game.start)}."
+      "{supposing} But {cite(puzzle, today, scrap)} So it can’t be {game.beats}."
+    }
+    :beats(beats) => "Only one length is left: {beats} beats."
+    :start(seat) =>
+      "To send {printed_exit}, {day.answer.beats} beats have to start on {puzzle.name(seat)}."
+    :exit(_, turn) => {
+      from = if turn == 0 {
+        "from {puzzle.name(day.answer.start)}"
+      } else {
+        "on after {names[turn - 1]}"
+      }
+
+      "Counting {from}, beat {day.answer.beats} lands on {names[turn]}, who’s out {ordinal(turn)}."
+    }
+  }
+}
+
+fn either(lengths: [Beats]) -> Text {
+  words = lengths.map(beats => "{beats}")
+  last = words.size - 1
+  if last == 0 { words[0] } else { "{words[..last].join(", ")} or {words[last]}" }
+}
