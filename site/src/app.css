@@ -31,14 +31,14 @@ main {
   display: grid;
   grid-template-columns: minmax(0, 1fr);
   gap: 1.25rem;
-  padding: 1rem clamp(0.5rem, 2vw, 1.5rem) 1.5rem;
+  padding: 1rem clamp(0.5rem, 2vw, 1.5rem);
   border-radius: 4px 14px 14px 4px;
   background: var(--paper);
   color: var(--ink);
   box-shadow: 3px 3px 0 #ddd4bb, 6px 6px 0 #b5473f, 8px 14px 24px #0006;
 }
 
-.notebook header {
+.notebook :global(header) {
   display: flex;
   align-items: center;
   justify-content: space-between;

@@ -48,3 +48,26 @@ test "lengths are crossed off for one day at a time" {
   tab.click("Tuesday")
   expect tab.count(css(".length[aria-pressed=true]")) == 0
 }
+
+test "each hint takes one step and says why, until the row is solved" {
+  tab = open_tab("/")
+  tab.click("Hint")
+  expect tab.texts(css(".length[aria-pressed=true]")) == ["3", "5", "7", "9", "11"]
+  for _ in 0..6 { tab.click("Hint") }
+  expect read_row(tab, 1) == "2nd 1st 3rd Won 4th Pip 4" and tab.is_disabled("Hint")
+
+  tab.click("On to Tuesday")
+  expect tab.count(css(".advice")) == 0
+  tab.click("Hint")
+  expect tab.texts(css(".advice")) == [
+    "Once Gus is out, the last beat has to land on Ben. So it can’t be 4, 5, 6, 8, 9, 10 or 12.",
+  ]
+}
+
+test "a hint doesn't lean on a day that hasn't been solved" {
+  tab = open_tab("/")
+  tab.click("Tuesday")
+  tab.click("Hint")
+  expect tab.texts(css(".advice")) == ["This gossip mentions Monday, so solve that row first."]
+  expect tab.count(css(".length[aria-pressed=true]")) == 0
+}

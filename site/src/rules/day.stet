@@ -41,6 +41,8 @@ pub fn Day.scrap_against(self, game: Game) -> Size? {
   @gossip.find_where(scrap => not scrap.is_true(game, @yesterday))
 }
 
+pub fn Day.mentions_yesterday(self) -> Bool { not fits_gossip(@answer, @gossip, none) }
+
 // Keeps whatever is true of the proposed gossip, and adds more until it separates the answer from
 // every other allowed start and length.
 pub fn settle(answer: Game, yesterday: Game?, shown: List<Turn>, proposed: [Scrap]) -> Day {

@@ -1,9 +1,12 @@
 // The puzzle that's open, and what the player has written in its table.
 import ../rules/counting { Beats, Seat, Turn }
+import ../rules/hints { next_hint }
 import ../rules/row { Row }
 import ../rules/scene { Scene, opening_turn, scene_at }
 import ../rules/setter { set_puzzle }
 import ../rules/verdict { completed_game, judge }
+import ../words/advice { explain }
+import ../words/names { weekday }
 import ./address { Choice }
 import ./satchel
 import ./show
@@ -17,6 +20,9 @@ pub var today: Size = 0
 
 // The turn of that day which the ring shows. At the last, only the winner is left.
 var turn: Turn = 0
+
+// The reason for the latest hint, which lasts until the row changes or is left.
+pub var advice: Text? = none
 
 pub live day = @puzzle.days[@today]
 pub live row = @rows[@today]
@@ -74,6 +80,7 @@ pub fn look_at(chosen: Turn) {
 }
 
 fn look_afresh() {
+  @advice = none
   look_at(if @verdict is :solved { @last_turn } else { opening_turn(@puzzle.size, @row) })
 }
 
@@ -112,7 +119,20 @@ pub fn count_out(seat: Seat) {
   set_exit(seat, exit)
 }
 
+pub fn take_hint() {
+  hint = next_hint(@day, @row) else return
+  if @day.mentions_yesterday() and @verdicts[@today - 1] is not :solved {
+    @advice = "This gossip mentions {weekday(@today - 1)}, so solve that row first."
+    return
+  }
+
+  @turn = hint.turn_to_show() else @turn
+  change(it => hint.apply(edit it))
+  @advice = explain(hint, @puzzle, @today)
+}
+
 fn change(make_change: fn(edit Row)) {
+  @advice = none
   show.stop()
   was_solved = @verdict is :solved
   make_change(edit @rows[@today])

@@ -1,4 +1,5 @@
 // What's being said about the day's game, and a place to cross off the lengths that it rules out.
+import icons { Icon }
 import ../rules/counting { all_lengths }
 import ../state/sheet
 import ../words/names { weekday }
@@ -7,11 +8,20 @@ import ./figures { Portrait }
 
 pub view GossipBoard() {
   <section class="gossip">
-    <h2>"{weekday(sheet.today)}’s gossip"</h2>
+    <header>
+      <h2>"{weekday(sheet.today)}’s gossip"</h2>
+      <button disabled={sheet.verdict is :solved} on.click={sheet.take_hint()}>
+        <Icon name={icons.lightbulb}/>
+        "Hint"
+      </button>
+    </header>
     <ul class="scraps" key={sheet.today}>
       for index in 0..sheet.day.gossip.size { <ScrapOfPaper index={index}/> }
     </ul>
     <Lengths/>
+    <div role="status">
+      if sheet.advice is some(advice) { <p class="advice">{advice}</p> }
+    </div>
   </section>
 }
 
