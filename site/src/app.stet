@@ -1,11 +1,31 @@
+import widgets/shortcuts { Command }
+import widgets/tooltips
 import ./state/sheet
+import ./views/erasers { Erasers }
 import ./views/exit_table { ExitTable }
 import ./views/gossip_board { GossipBoard }
 import ./views/playground { Playground }
 import ./views/week_picker { WeekPicker }
 
+type Shortcut = undo | redo
+
+const commands: List<Command<Shortcut>> = [
+  Command { id: :undo, label: "Undo", keys: "mod+z" },
+  Command { id: :redo, label: "Redo", keys: "mod+shift+z" },
+]
+
 view Page() {
-  <div class="page light">
+  var listener = shortcuts.Listener()
+
+  fn press(event: KeyEvent) {
+    match @listener.press(event, commands) {
+      some(:undo) => sheet.undo_change()
+      some(:redo) => sheet.redo_change()
+      none => {}
+    }
+  }
+
+  <div class="page light" on.keydown={press(event)}>
     <header class="masthead">
       <hgroup>
         <h1>"The " <em>"Rigged"</em> " Counting Rhyme"</h1>
@@ -16,12 +36,13 @@ view Page() {
     <main key={(sheet.choice.level, sheet.choice.week)}>
       <div class="notebook">
         <section>
-          <header><h2>"Who went out when"</h2></header>
+          <header><h2>"Who went out when"</h2><Erasers/></header>
           <ExitTable/>
         </section>
         <GossipBoard/>
       </div>
       <Playground/>
     </main>
+    <tooltips.Tooltips/>
   </div>
 }

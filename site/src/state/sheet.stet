@@ -1,4 +1,5 @@
 // The puzzle that's open, and what the player has written in its table.
+import extra/undo
 import ../rules/counting { Beats, Seat, Turn }
 import ../rules/hints { next_hint }
 import ../rules/row { Row }
@@ -24,6 +25,10 @@ var turn: Turn = 0
 // The reason for the latest hint, which lasts until the row changes or is left.
 pub var advice: Text? = none
 
+var history = undo.History<List<Row>>.new()
+
+pub live can_undo = @history.can_undo()
+pub live can_redo = @history.can_redo()
 pub live day = @puzzle.days[@today]
 pub live row = @rows[@today]
 pub live verdicts = List.filled_by(@rows.size, i => judge(@puzzle.days[i], @rows[i]))
@@ -50,6 +55,7 @@ task follow_other_tabs {
   saved = satchel.load_rows(@choice, @puzzle)
   if saved == @rows { return }
   @rows = saved
+  @history.clear()
   look_afresh()
 }
 
@@ -62,6 +68,7 @@ pub fn open(chosen: Choice) {
 }
 
 fn resume() {
+  @history.clear()
   address.show(@choice)
   satchel.bookmark(@choice)
   @today = @next_unsolved else 0
@@ -105,6 +112,12 @@ pub fn set_beats(beats: Beats?) { change(it => it.choose_beats(beats)) }
 
 pub fn toggle_cross(beats: Beats) { change(it => it.toggle_cross(beats)) }
 
+pub fn clear_row() {
+  blank = Row(@day)
+  change(it => it = blank)
+  look_afresh()
+}
+
 // A stray tap on the ring mustn't spoil a row that's solved.
 pub fn can_count_out(seat: Seat) -> Bool {
   if show.frame is not none or @turn == @last_turn or @scene.out.has(seat) { return false }
@@ -135,7 +148,31 @@ fn change(make_change: fn(edit Row)) {
   @advice = none
   show.stop()
   was_solved = @verdict is :solved
-  make_change(edit @rows[@today])
+  index = @today
+  @history.change(edit @rows, it => make_change(edit it[index]))
   satchel.save_rows(@choice, @rows)
   if @verdict is :solved and not was_solved { act_out() }
+}
+
+pub fn undo_change() {
+  before = copy @rows
+  @history.undo(edit @rows)
+  show_difference(before)
+}
+
+pub fn redo_change() {
+  before = copy @rows
+  @history.redo(edit @rows)
+  show_difference(before)
+}
+
+// Turns to the row that has changed, so that nothing is undone out of sight.
+fn show_difference(before: [Row]) {
+  for index, earlier in before {
+    if earlier != @rows[index] {
+      @today = index
+      look_afresh()
+      satchel.save_rows(@choice, @rows)
+    }
+  }
 }
