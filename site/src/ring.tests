@@ -12,7 +12,8 @@ test "the ring opens at the count after the printed exit" {
   expect tab.texts(css(".player .name")) == ["Ben", "Fay", "Gus", "Pip", "Ivy"]
   expect tab.texts(css(".player.out text")) == ["Fay", "1st"]
   expect read_chalk(tab) == "4 8 12 |  | 1 5 9 | 2 6 10 | 3 7 11"
-  expect read_caption(tab) == "Beat 1 falls on Gus. Tap whoever was out 2nd."
+  expect read_caption(tab)
+    == "Beat 1 falls on Gus. The chalk shows where the rest fall. Tap whoever was out 2nd."
 }
 
 test "choosing a start chalks the first count, with the chosen length marked" {
@@ -23,7 +24,19 @@ test "choosing a start chalks the first count, with the chosen length marked" {
   expect tab.texts(css(".beats .chosen text")) == ["4"]
   expect tab.texts(css(".beats .ruled_out text")) == ["2", "9", "1"]
   expect read_caption(tab)
-    == "Beat 1 falls on Ivy. The last beat has to land on Fay, who was out 1st."
+    == "Beat 4 lands on Gus, who wasn’t out 1st. Try another start or length."
+  fill(tab, "Monday", "Start Pip")
+  expect read_caption(tab)
+    == "Beat 1 falls on Pip. The table says Fay was out 1st, so tap Fay to go on."
+}
+
+test "where there's no count to show, the first tap chooses the start" {
+  tab = open_tab("/")
+  tab.click("Wednesday")
+  expect read_caption(tab) == "Tap a child to try starting the rhyme on them."
+  tab.click("Start on Ivy")
+  tap(tab, "Ben")
+  expect read_row(tab, 3) == "1st ? 3rd Won ? Ivy ?"
 }
 
 test "tapping the children in order fills in the row" {
@@ -38,9 +51,9 @@ test "tapping the children in order fills in the row" {
 test "a second tap, or a tap against a printed exit, writes nothing" {
   tab = open_tab("/")
   tap(tab, "Pip Fay Ben Ben")
-  tab.click("1st count")
+  fill(tab, "Monday", "Start Pip")
   tap(tab, "Gus")
-  expect read_row(tab, 1) == "2nd 1st ? Won ? ? ?"
+  expect read_row(tab, 1) == "2nd 1st ? Won ? Pip ?"
 }
 
 test "a solved row can be stepped through, but a tap can't spoil it" {

@@ -28,6 +28,8 @@ pub view Ring() {
       <Hand seats_turned={frame.beat.seats_turned} is_reaching={true}/>
     } else if sheet.scene.first_beat is some(seat) {
       <Hand seats_turned={seat} is_reaching={false}/>
+    } else if sheet.shown_turn < sheet.puzzle.size - 1 {
+      <text class="unknown" y="36" aria-hidden="true">"?"</text>
     }
     for seat in 0..sheet.puzzle.size { <Player seat={seat}/> }
   </svg>
@@ -69,11 +71,11 @@ view Player(seat: Seat) {
     style.translate="{@at.0}px {@at.1}px"
     role="button"
     tabindex="0"
-    aria-label="Count out {@child.label}"
-    class.idle={not sheet.can_count_out(seat)}
-    on.click={sheet.count_out(seat)}
-    on.keydown.enter={sheet.count_out(seat)}
-    on.keydown.space.prevent={sheet.count_out(seat)}
+    aria-label="{if sheet.is_choosing_start { "Start on" } else { "Count out" }} {@child.label}"
+    class.idle={not sheet.can_tap(seat)}
+    on.click={sheet.tap(seat)}
+    on.keydown.enter={sheet.tap(seat)}
+    on.keydown.space.prevent={sheet.tap(seat)}
   >
     <circle class="halo" r="48"/>
     <g class="body">

@@ -1,5 +1,5 @@
 // What the page says under the ring.
-import ../rules/counting { Turn }
+import ../rules/counting { Turn, seat_of_beat }
 import ../rules/puzzle { Puzzle }
 import ../rules/row { Row }
 import ../rules/scene { scene_at }
@@ -29,17 +29,23 @@ fn prompt(puzzle: Puzzle, row: Row, turn: Turn) -> Text {
     return "Pip wins, as ever. Fill in the row’s blanks to show how."
   }
 
-  opening = if scene_at(puzzle.size, row, turn).first_beat is some(seat) {
-    "Beat 1 falls on {puzzle.name(seat)}."
-  } else if turn == 0 {
-    "Choose a start to see where the beats fall."
-  } else {
-    "Fill in the earlier exits to see where the beats fall."
+  if turn == 0 and row.start is none { return "Tap a child to try starting the rhyme on them." }
+  scene = scene_at(puzzle.size, row, turn)
+  first = scene.first_beat else return "Fill in the earlier exits to see where the beats fall."
+
+  if row.beats is some(beats) {
+    last = seat_of_beat(puzzle.size, scene.out, first, beats)
+    if row.printed[turn] != last and not row.can_write(last, turn) {
+      clash = "Beat {beats} lands on {puzzle.name(last)}, who wasn’t out {ordinal(turn)}."
+      return "{clash} Try another start or length."
+    }
   }
 
-  if row.printed[turn] is some(seat) {
-    "{opening} The last beat has to land on {puzzle.name(seat)}, who was out {ordinal(turn)}."
+  request = if row.printed[turn] is some(seat) {
+    "The table says {puzzle.name(seat)} was out {ordinal(turn)}, so tap {puzzle.name(seat)} to go on."
   } else {
-    "{opening} Tap whoever was out {ordinal(turn)}."
+    "The chalk shows where the rest fall. Tap whoever was out {ordinal(turn)}."
   }
+
+  "Beat 1 falls on {puzzle.name(first)}. {request}"
 }
