@@ -4,6 +4,7 @@ import ./state/sheet
 import ./views/erasers { Erasers }
 import ./views/exit_table { ExitTable }
 import ./views/gossip_board { GossipBoard }
+import ./views/help { Help }
 import ./views/playground { Playground }
 import ./views/week_picker { WeekPicker }
 
@@ -29,9 +30,9 @@ view Page() {
     <header class="masthead">
       <hgroup>
         <h1>"The " <em>"Rigged"</em> " Counting Rhyme"</h1>
-        <p>"Little Pip picks the rhyme, and little Pip wins every day. Work out how."</p>
+        <p>"Whoever gets the last beat is out, yet little Pip wins every day. Work out how."</p>
       </hgroup>
-      <div class="controls"><WeekPicker/></div>
+      <div class="controls"><WeekPicker/><Help/></div>
     </header>
     <main key={(sheet.choice.level, sheet.choice.week)}>
       <div class="notebook">

@@ -71,3 +71,11 @@ test "a hint doesn't lean on a day that hasn't been solved" {
   expect tab.texts(css(".advice")) == ["This gossip mentions Monday, so solve that row first."]
   expect tab.count(css(".length[aria-pressed=true]")) == 0
 }
+
+test "the rules can be read and put away" {
+  tab = open_tab("/")
+  tab.click("How to play")
+  expect tab.has_text(css("dialog"), "3 to 12 beats")
+  tab.click("Back to the playground")
+  expect tab.count(css("dialog")) == 0
+}

@@ -1,0 +1,47 @@
+import icons { Icon }
+import widgets/dialog { Dialog }
+import ../rules/counting { fewest_beats, most_beats }
+
+pub view Help() {
+  var is_open = false
+
+  <button class="chalk" on.click={@is_open = true}>
+    <Icon name={icons.book_open}/>"How to play"
+  </button>
+  if @is_open {
+    <Dialog aria-label="How to play" class="help" on.close={@is_open = false}>
+      <h2 tabindex="-1" autofocus>"How to play"</h2>
+      <Rules/>
+      <h3>"Catching Pip out"</h3>
+      <Tips/>
+      <button class="primary" on.click={@is_open = false}>"Back to the playground"</button>
+    </Dialog>
+  }
+}
+
+view Rules() {
+  <ol>
+    <li>
+      "Each day has one rhyme, of {fewest_beats} to {most_beats} beats. Beat 1 falls on the starting child, and the count goes clockwise."
+    </li>
+    <li>
+      "Whoever gets the last beat steps out. The rhyme begins again on the next child, and skips everyone who’s out."
+    </li>
+    <li>
+      "Fill in each row with who went out when, who it started on, and how many beats it had. All the gossip is true, and only one answer fits."
+    </li>
+  </ol>
+}
+
+view Tips() {
+  <ul>
+    <li>"Read the gossip first, and cross off the lengths that it rules out."</li>
+    <li>
+      "The numbers chalked in front of a child are the beats that land on them. If that child was next out, the length is one of those."
+    </li>
+    <li>
+      "Try a start and a length, then tap the children as they go out. The boxes above the ring take you back to an earlier count."
+    </li>
+    <li>"The hand will act out any row that you’ve filled in, and stops where it disagrees."</li>
+  </ul>
+}
