@@ -6,6 +6,7 @@ import ./views/exit_table { ExitTable }
 import ./views/gossip_board { GossipBoard }
 import ./views/help { Help }
 import ./views/playground { Playground }
+import ./views/report { Report }
 import ./views/week_picker { WeekPicker }
 
 type Shortcut = undo | redo
@@ -40,7 +41,7 @@ view Page() {
           <header><h2>"Who went out when"</h2><Erasers/></header>
           <ExitTable/>
         </section>
-        <GossipBoard/>
+        if sheet.next_unsolved is none { <Report/> } else { <GossipBoard/> }
       </div>
       <Playground/>
     </main>

@@ -37,7 +37,11 @@ test "a solved row leads on to one that isn't, and the last to next week" {
   solve_monday(tab)
   tab.click("On to Wednesday")
   expect tab.is_visible("Wednesday’s gossip")
+  expect not tab.is_visible("Caught out!")
   solve_wednesday(tab)
+  expect tab.is_visible("Caught out!")
+  expect tab.texts(css(".report dd"))
+    == ["Ip, dip, you skip!", "Out goes you!", "Ink, pink, pen and ink, out you slink!"]
   tab.click("On to week 2")
   expect tab.is_visible("Week 2") and tab.is_disabled("Act it out")
   expect read_row(tab, 1).ends_with("? ?")
