@@ -59,3 +59,12 @@ test "the show stops for good when it's interrupted" {
   wait(2s)
   expect tab.count(css(".pointed_at")) == 0 and tab.is_visible("Act it out")
 }
+
+test "sound is off until it's asked for, and the show runs to its end with it on" {
+  tab = open_tab("/")
+  expect tab.attribute("Sound", "aria-pressed") == "false"
+  tab.click("Sound")
+  expect tab.attribute("Sound", "aria-pressed") == "true"
+  solve_monday(tab)
+  expect watch(tab).ends_with("skip! Ivy")
+}

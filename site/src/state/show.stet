@@ -2,6 +2,7 @@
 import ../rules/counting { Turn }
 import ../rules/game { Game }
 import ../rules/script { Beat, script }
+import ./voice
 
 pub data Frame { game: Game, beat: Beat }
 
@@ -16,7 +17,9 @@ pub action start(game: Game, last_turn: Turn) {
 
   for beat in script(game).filter(it => it.turn <= last_turn) {
     @frame = Frame { game, beat }
-    await sleep(if beat.number == game.beats { last_beat_pause } else { pace(beat.turn) })
+    is_last = beat.number == game.beats
+    voice.sing(beat.number, is_last)
+    await sleep(if is_last { last_beat_pause } else { pace(beat.turn) })
   }
 
   @frame = none

@@ -3,6 +3,7 @@ import icons { Icon }
 import ../rules/counting { Turn }
 import ../state/sheet
 import ../state/show
+import ../state/voice
 import ../words/captions { caption }
 import ../words/names { ordinal, weekday }
 import ../words/rhymes { rhyme }
@@ -16,6 +17,15 @@ pub view Playground() {
     <Ring/>
     <Caption/>
     <div class="buttons">
+      <button
+        class="chalk icon"
+        aria-label="Sound"
+        data-tip="Sound"
+        aria-pressed={voice.is_on}
+        on.click={voice.toggle()}
+      >
+        <Icon name={if voice.is_on { icons.volume_2 } else { icons.volume_x }}/>
+      </button>
       <ActButton/>
       if sheet.verdict is :solved { <OnwardButton/> }
     </div>
