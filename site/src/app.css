@@ -45,7 +45,7 @@ main {
   margin-bottom: 0.25rem;
 }
 
-.notebook :global(h2) { font: 700 1.35rem var(--font-heading); }
+.notebook :global(h2) { margin: 0; font: 700 1.35rem var(--font-heading); }
 
 @media (max-width: 56rem) {
   main { grid-template-columns: minmax(0, 1fr); }

@@ -2,9 +2,9 @@
 import fields
 import icons { Icon }
 import extra/data_table
-import ../rules/counting { Beats, Seat, all_lengths }
 import ../state/sheet
-import ../words/names { ordinal, weekday }
+import ../words/names { weekday }
+import ./cells { BeatsCell, ExitCell, StartCell }
 import ./figures { Portrait }
 
 data Line { day: Size }
@@ -35,17 +35,13 @@ fn heading(field: Str, label: Str) -> data_table.Column {
 }
 
 view GameRow(day: Size) {
-  <tr
-    class.today={day == sheet.today}
-    class.solved={sheet.verdicts[day] is :solved}
-    on.focusin={sheet.turn_to(day)}
-  >
+  <tr class.today={day == sheet.today} on.focusin={sheet.turn_to(day)}>
     <th scope="row"><DayButton day={day}/></th>
     for seat in 0..sheet.puzzle.size {
       <td><ExitCell day={day} seat={seat}/></td>
     }
-    <td class="start"><StartCell day={day}/></td>
-    <td><BeatsCell day={day}/></td>
+    <td class="start"><StartCell day={day} label="Start on {weekday(day)}"/></td>
+    <td><BeatsCell day={day} label="Beats on {weekday(day)}"/></td>
   </tr>
 }
 
@@ -67,67 +63,4 @@ view DayButton(day: Size) {
       :unfinished => {}
     }
   </button>
-}
-
-view ExitCell(day: Size, seat: Seat) {
-  live row = sheet.rows[day]
-  live turn = @row.turn_of(seat)
-
-  if @turn == sheet.puzzle.size - 1 {
-    <span class="printed crown"><Icon name={icons.crown}/><span class="sr-only">"Won"</span></span>
-  } else if @row.is_printed(seat) and @turn is some(turn) {
-    <span class="printed">{ordinal(turn)}</span>
-  } else {
-    <Blank
-      day={day}
-      label="{sheet.puzzle.name(seat)} on {weekday(day)}"
-      written={@turn}
-      on.pick={sheet.set_exit(seat, value)}
-    >
-      for turn in 0..sheet.puzzle.size if @row.printed[turn] is none {
-        <option value="{turn}">{ordinal(turn)}</option>
-      }
-    </Blank>
-  }
-}
-
-view StartCell(day: Size) {
-  <Blank
-    day={day}
-    label="Start on {weekday(day)}"
-    written={sheet.rows[day].start}
-    on.pick={sheet.set_start(value)}
-  >
-    for seat in 0..sheet.puzzle.size {
-      <option value="{seat}">{sheet.puzzle.name(seat)}</option>
-    }
-  </Blank>
-}
-
-view BeatsCell(day: Size) {
-  <Blank
-    day={day}
-    label="Beats on {weekday(day)}"
-    written={sheet.rows[day].beats}
-    on.pick={sheet.set_beats(if value is some(number) { Beats.of(number) } else { none })}
-  >
-    for beats in all_lengths {
-      <option value="{beats}">"{beats}"</option>
-    }
-  </Blank>
-}
-
-// A cell for the player to fill in. Its options' values are numbers.
-view Blank(day: Size, label: Str, written: Size?, children: view(), on.pick: Size?) {
-  live text = written.map(n => "{n}") else ""
-
-  fn pick(chosen: Str) {
-    sheet.turn_to(day)
-    on.pick(if chosen.to_int() is some(number) { Size.of(number) } else { none })
-  }
-
-  <select aria-label={label} class.blank={written is none} value={@text} on.change={pick(value)}>
-    <option value="">"?"</option>
-    children()
-  </select>
 }

@@ -28,13 +28,6 @@
 q { grid-column: 2; font: 1.1rem / 1.2 var(--font-heading); }
 .teller { grid-column: 2; color: #5c554a; font-size: 0.8rem; }
 
-.advice {
-  padding-left: 0.75rem;
-  border-left: 3px solid var(--pen);
-  color: var(--pen);
-  font: italic 1.1rem / 1.3 var(--font-heading);
-}
-
 .lengths { margin-top: 0.25rem; color: var(--ink-faint); font-size: 0.9rem; }
 .lengths div { display: grid; grid-template-columns: repeat(10, 1fr); gap: 0.25rem; margin-top: 0.3rem; }
 
@@ -54,3 +47,8 @@ q { grid-column: 2; font: 1.1rem / 1.2 var(--font-heading); }
   color: #948b78;
   font-weight: 400;
 }
+
+.hint { display: grid; grid-template-columns: auto 1fr; align-items: start; gap: 0.75rem; }
+.hint button { border: 2px solid; background: none; color: var(--pen); font-weight: 700; }
+.hint div { align-self: center; }
+.advice { color: var(--pen); font: italic 1.1rem / 1.3 var(--font-heading); }

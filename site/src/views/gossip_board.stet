@@ -8,19 +8,19 @@ import ./figures { Portrait }
 
 pub view GossipBoard() {
   <section class="gossip">
-    <header>
-      <h2>"{weekday(sheet.today)}’s gossip"</h2>
-      <button disabled={sheet.verdict is :solved} on.click={sheet.take_hint()}>
-        <Icon name={icons.lightbulb}/>
-        "Hint"
-      </button>
-    </header>
+    <h2>"{weekday(sheet.today)}’s gossip"</h2>
     <ul class="scraps" key={sheet.today}>
       for index in 0..sheet.day.gossip.size { <ScrapOfPaper index={index}/> }
     </ul>
     <Lengths/>
-    <div role="status">
-      if sheet.advice is some(advice) { <p class="advice">{advice}</p> }
+    <div class="hint">
+      <button disabled={sheet.verdict is :solved} on.click={sheet.take_hint()}>
+        <Icon name={icons.lightbulb}/>
+        "Hint"
+      </button>
+      <div role="status">
+        if sheet.advice is some(advice) { <p class="advice">{advice}</p> }
+      </div>
     </div>
   </section>
 }

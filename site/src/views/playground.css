@@ -26,3 +26,22 @@
 .rhyme span { color: var(--chalk-faint); font-size: 1.3rem; font-style: italic; }
 .rhyme .now { color: var(--chalk-yellow); text-decoration: underline 3px; text-underline-offset: 5px; }
 .buttons { display: flex; flex-wrap: wrap; justify-content: center; gap: 0.6rem; }
+
+.slip {
+  display: grid;
+  grid-template-columns: auto 3rem auto 3.6rem;
+  align-items: center;
+  justify-self: center;
+  gap: 0.4rem;
+  padding: 0.15rem 0.9rem 0.4rem;
+  border-radius: 6px;
+  background: var(--highlighter);
+  color: var(--ink);
+}
+
+.slip :global(select) { border-bottom: 2px dotted var(--pen); }
+
+@media (width > 56rem) {
+  .playground { position: sticky; top: 0.5rem; }
+  .slip { display: none; }
+}

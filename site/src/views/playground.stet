@@ -7,10 +7,18 @@ import ../state/voice
 import ../words/captions { caption }
 import ../words/names { ordinal, weekday }
 import ../words/rhymes { rhyme }
+import ./cells { BeatsCell, StartCell }
 import ./ring { Ring }
 
 pub view Playground() {
-  <section class="playground" aria-label="The playground">
+  task bring_show_into_view {
+    run while show.frame is not none
+
+    Window.scroll_into_view("playground")
+  }
+
+  <section id="playground" class="playground" aria-label="The playground">
+    <CountSlip/>
     <div class="turns" role="group" aria-label="The count to look at">
       for turn in 0..sheet.puzzle.size - 1 { <TurnButton turn={turn}/> }
     </div>
@@ -30,6 +38,16 @@ pub view Playground() {
       if sheet.verdict is :solved { <OnwardButton/> }
     </div>
   </section>
+}
+
+// On a phone the table is a screen away from the ring, so two of its cells are repeated here.
+view CountSlip() {
+  <div class="slip" key={sheet.today}>
+    <b>"{weekday(sheet.today)}:"</b>
+    <BeatsCell day={sheet.today} label="Beats to try"/>
+    <span>"beats from"</span>
+    <StartCell day={sheet.today} label="Start to try"/>
+  </div>
 }
 
 // A screen reader hears the verdict at once, and isn't made to listen to every beat.

@@ -3,3 +3,9 @@
 .levels button:not(:last-child) { border-start-end-radius: 0; border-end-end-radius: 0; }
 .weeks button { border-color: transparent; }
 .week { min-width: 4rem; font-weight: 700; text-align: center; }
+
+@media (max-width: 34rem) {
+  .levels { width: 100%; }
+  .levels button { flex: 1; }
+  .weeks { margin-right: auto; }
+}
