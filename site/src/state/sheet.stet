@@ -33,8 +33,7 @@ pub live day = @puzzle.days[@today]
 pub live row = @rows[@today]
 pub live verdicts = List.filled_by(@rows.size, i => judge(@puzzle.days[i], @rows[i]))
 pub live verdict = @verdicts[@today]
-pub live is_choosing_start = @turn == 0 and @row.start is none
-live last_turn: Turn = @puzzle.size - 1
+pub live last_turn: Turn = @puzzle.size - 1
 
 // While the hand is acting, the ring follows it.
 pub live shown_turn = show.frame?.beat.turn else @turn
@@ -117,25 +116,6 @@ pub fn clear_row() {
   blank = Row(@day)
   change(it => it = blank)
   look_afresh()
-}
-
-// A stray tap on the ring mustn't spoil a row that's solved.
-pub fn can_tap(seat: Seat) -> Bool {
-  if @is_choosing_start { return true }
-  if show.frame is not none or @turn == @last_turn or @scene.out.has(seat) { return false }
-  @row.exits[@turn] == seat or (@verdict is not :solved and @row.can_write(seat, @turn))
-}
-
-pub fn tap(seat: Seat) {
-  if not can_tap(seat) { return }
-  if @is_choosing_start { set_start(seat) } else { count_out(seat) }
-}
-
-// Sends a child out at the turn that the ring shows, and moves on to the next.
-fn count_out(seat: Seat) {
-  exit = @turn
-  @turn += 1
-  set_exit(seat, exit)
 }
 
 pub fn take_hint() {

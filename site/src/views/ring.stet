@@ -4,6 +4,7 @@ import ../rules/children { smallest }
 import ../rules/counting { Seat }
 import ../state/sheet
 import ../state/show
+import ../state/taps
 import ../words/names { ordinal }
 import ./figures { Figure, Mood }
 
@@ -28,7 +29,7 @@ pub view Ring() {
       <Hand seats_turned={frame.beat.seats_turned} is_reaching={true}/>
     } else if sheet.scene.first_beat is some(seat) {
       <Hand seats_turned={seat} is_reaching={false}/>
-    } else if sheet.shown_turn < sheet.puzzle.size - 1 {
+    } else if sheet.shown_turn < sheet.last_turn {
       <text class="unknown" y="36" aria-hidden="true">"?"</text>
     }
     for seat in 0..sheet.puzzle.size { <Player seat={seat}/> }
@@ -46,7 +47,7 @@ fn place(seat: Seat, radius: F64) -> (F64, F64) {
 view Player(seat: Seat) {
   live child = sheet.puzzle.ring[seat]
   live is_out = sheet.scene.out.has(seat)
-  live is_winner = not @is_out and sheet.scene.out.size == sheet.puzzle.size - 1
+  live is_winner = not @is_out and sheet.scene.out.size == sheet.last_turn
   live is_pointed_at = show.frame?.beat.seat == seat
   live is_caught = @is_pointed_at and show.frame?.beat.number == show.frame?.game.beats
   live mood: Mood = if @is_out {
@@ -71,11 +72,11 @@ view Player(seat: Seat) {
     style.translate="{@at.0}px {@at.1}px"
     role="button"
     tabindex="0"
-    aria-label="{if sheet.is_choosing_start { "Start on" } else { "Count out" }} {@child.label}"
-    class.idle={not sheet.can_tap(seat)}
-    on.click={sheet.tap(seat)}
-    on.keydown.enter={sheet.tap(seat)}
-    on.keydown.space.prevent={sheet.tap(seat)}
+    aria-label="{if taps.is_choosing_start { "Start on" } else { "Count out" }} {@child.label}"
+    class.idle={not taps.can_tap(seat)}
+    on.click={taps.tap(seat)}
+    on.keydown.enter={taps.tap(seat)}
+    on.keydown.space.prevent={taps.tap(seat)}
   >
     <circle class="halo" r="48"/>
     <g class="body">
