@@ -46,6 +46,7 @@ main {
 }
 
 .notebook :global(h2) { margin: 0; font: 700 1.35rem var(--font-heading); }
+.brief { margin-bottom: 0.75rem; color: var(--ink-faint); font-size: 0.95rem; }
 
 @media (max-width: 56rem) {
   main { grid-template-columns: minmax(0, 1fr); }

@@ -39,6 +39,11 @@ view Page() {
       <div class="notebook">
         <section>
           <header><h2>"Who went out when"</h2><Erasers/></header>
+          if sheet.choice.level == :infants {
+            <p class="brief">
+              "Use the gossip to fill in each row: the order they went out, the child the rhyme started on, and how many beats it had."
+            </p>
+          }
           <ExitTable/>
         </section>
         if sheet.next_unsolved is none { <Report/> } else { <GossipBoard/> }

@@ -46,6 +46,7 @@ test "tapping the children in order fills in the row" {
   expect read_row(tab, 1) == "2nd 1st 3rd Won 4th ? ?"
   expect tab.texts(css(".turn b")) == ["Fay", "Ben", "Gus", "Ivy"]
   expect tab.texts(css(".winner .name")) == ["Pip"]
+  expect read_caption(tab).contains("who did it start on?")
 }
 
 test "a second tap, or a tap against a printed exit, writes nothing" {
@@ -62,7 +63,14 @@ test "a solved row can be stepped through, but a tap can't spoil it" {
   tab.click("2nd count")
   tap(tab, "Ivy Ben")
   expect tab.texts(css(".player.out .name")) == ["Ben", "Fay"]
-  expect read_caption(tab) == "Monday is solved! Pip rigged it with 4 beats from Pip."
+  expect read_caption(tab) == "Monday is solved! It was rigged with 4 beats from Pip."
+}
+
+test "a count that would put Pip out is questioned" {
+  tab = open_tab("/")
+  fill(tab, "Monday", "Beats 6")
+  expect read_caption(tab)
+    == "Beat 6 lands on Pip, who wasn’t out 2nd. Try another start, length or earlier exit."
 }
 
 test "a row that's wrong is told why" {

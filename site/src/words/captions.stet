@@ -14,7 +14,7 @@ pub fn caption(puzzle: Puzzle, today: Size, row: Row, turn: Turn) -> Text {
   count = "{game.beats} beats from {puzzle.name(game.start)}"
   match judge(day, row) {
     :unfinished => prompt(puzzle, row, turn)
-    :solved => "{weekday(today)} is solved! Pip rigged it with {count}."
+    :solved => "{weekday(today)} is solved! It was rigged with {count}."
     :miscounted(wrong) =>
       "Not quite: {count} would send {puzzle.name(game.order[wrong])} out {ordinal(wrong)}."
     :contradicted => {
@@ -25,9 +25,7 @@ pub fn caption(puzzle: Puzzle, today: Size, row: Row, turn: Turn) -> Text {
 }
 
 fn prompt(puzzle: Puzzle, row: Row, turn: Turn) -> Text {
-  if turn == puzzle.size - 1 {
-    return "Pip wins, as ever. Fill in the row’s blanks to show how."
-  }
+  if turn == puzzle.size - 1 { return "Pip wins, as ever. {whats_missing(row)}" }
 
   if turn == 0 and row.start is none { return "Tap a child to try starting the rhyme on them." }
   scene = scene_at(puzzle.size, row, turn)
@@ -37,7 +35,7 @@ fn prompt(puzzle: Puzzle, row: Row, turn: Turn) -> Text {
     last = seat_of_beat(puzzle.size, scene.out, first, beats)
     if row.printed[turn] != last and not row.can_write(last, turn) {
       clash = "Beat {beats} lands on {puzzle.name(last)}, who wasn’t out {ordinal(turn)}."
-      return "{clash} Try another start or length."
+      return "{clash} Try another {if turn == 0 { "start or length" } else { "start, length or earlier exit" }}."
     }
   }
 
@@ -48,4 +46,16 @@ fn prompt(puzzle: Puzzle, row: Row, turn: Turn) -> Text {
   }
 
   "Beat 1 falls on {puzzle.name(first)}. {request}"
+}
+
+fn whats_missing(row: Row) -> Text {
+  if row.start is none {
+    return "But who did it start on? Go back to “1st out” to try someone."
+  }
+
+  if row.beats is none {
+    "But how many beats did it take?"
+  } else {
+    "But the row still has a blank."
+  }
 }
