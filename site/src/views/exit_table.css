@@ -44,7 +44,7 @@
 
 @media (max-width: 34rem) {
   .exit-table :is(th, td) { font-size: 0.8rem; }
-  .exit-table th[scope="col"] { font-size: 0.68rem; }
+  .exit-table th[scope="col"] { font-size: 0.62rem; }
   .exit-table th:first-child { width: 2.4rem; }
   .day { flex-direction: column; justify-content: center; gap: 0; padding: 0; }
 }

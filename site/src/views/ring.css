@@ -23,14 +23,14 @@
 
 .body { translate: 0 -20px; transition: scale 0.45s, translate 0.45s, opacity 0.45s; }
 .smallest .body { scale: 0.76; translate: 0 -12px; }
-.out .body { scale: 0.72; translate: 0 -12px; opacity: 0.7; }
+.out .body { scale: 0.72; translate: 0 -12px; opacity: 0.8; }
 .winner .body { scale: 1.7; translate: 0 -22px; }
 .crown { fill: #ffc933; stroke: #9a6b00; stroke-width: 1.2; stroke-linejoin: round; }
 .exit { fill: var(--chalk-pink); font-size: 18px; font-weight: 700; text-anchor: middle; paint-order: stroke; stroke: var(--tarmac); stroke-width: 5; }
 
 .beats circle { fill: none; }
 .beats text { fill: var(--chalk); font-size: 18px; font-weight: 700; text-anchor: middle; }
-.beats .ruled_out text { font-weight: 400; opacity: 0.45; }
+.beats .ruled_out text { font-weight: 400; opacity: 0.55; }
 .beats .chosen circle { fill: var(--chalk-yellow); }
 .beats .chosen text { fill: var(--ink); }
 
@@ -39,6 +39,10 @@
 .glove { fill: var(--chalk); }
 .creases { fill: none; }
 .cuff { fill: var(--chalk-yellow); }
+
+@media (max-width: 34rem) {
+  .beats text { font-size: 20px; }
+}
 
 @media (prefers-reduced-motion: reduce) {
   .player, .body, .hand { transition: none; }

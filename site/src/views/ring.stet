@@ -86,7 +86,7 @@ view Player(seat: Seat) {
       }
     </g>
     if @is_out and sheet.row.turn_of(seat) is some(turn) {
-      <text class="exit" x={if @at.0 < 0.0 { -24 } else { 24 }} y="-25">
+      <text class="exit" x={if @at.0 < 0.0 { -31 } else { 31 }} y="-26">
         {ordinal(turn)}
       </text>
     }
@@ -106,7 +106,7 @@ view ChalkedBeats(seat: Seat) {
       <g
         class.chosen={sheet.row.beats == beat}
         class.ruled_out={not sheet.row.allows(beat)}
-        transform="translate({i % across * 24 - (in_row - 1) * 12} {i / across * 24 - (rows - 1) * 12})"
+        transform="translate({i % across * 26 - (in_row - 1) * 13} {i / across * 24 - (rows - 1) * 12})"
       >
         <circle r="13"/>
         <text y="6">"{beat}"</text>
