@@ -81,3 +81,16 @@ test "a row that's wrong is told why" {
   expect read_caption(tab)
     == "That counts out properly, but Ada says, “That rhyme had an even number of beats. I marched to it.”"
 }
+
+test "the children stand clockwise from the top, and the hand rests on the first beat" {
+  tab = open_tab("/")
+  fill(tab, "Monday", "Start Ivy")
+  places = ["Ben", "Fay", "Gus", "Pip", "Ivy"].map(
+    name => tab.attribute("Count out {name}", "style") else ""
+  )
+  expect places == ["0px -180px", "171px -56px", "106px 146px", "-106px 146px", "-171px -56px"].map(
+    at => "translate: {at};"
+  )
+  expect tab.attribute(css(".beats[data-seat='4']"), "transform") == "translate(-97 -32)"
+  expect tab.attribute(css(".hand"), "style") == "rotate: 288deg;"
+}

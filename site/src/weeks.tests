@@ -1,5 +1,7 @@
 import test_tabs { css, open_tab }
-import ./playing { read_row, solve_monday, solve_tuesday, solve_wednesday }
+import ./playing { fill, read_row, solve_monday, solve_tuesday, solve_wednesday, tap }
+import ./rules/setter { set_puzzle }
+import ./words/names { weekday }
 
 with test_tabs
 
@@ -45,4 +47,21 @@ test "a solved row leads on to one that isn't, and the last to next week" {
   tab.click("On to week 2")
   expect tab.is_visible("Week 2") and tab.is_disabled("Act it out")
   expect read_row(tab, 1).ends_with("? ?")
+}
+
+test "a whole week of the hardest level can be played on the ring" {
+  set_time_limit(120s)
+  puzzle = set_puzzle(:seniors, 3)
+  tab = open_tab("/?level=seniors&week=3")
+  for i, day in puzzle.days {
+    fill(tab, weekday(i), "Start {puzzle.name(day.answer.start)}, Beats {day.answer.beats}")
+    for seat in day.answer.order[..7] { tap(tab, puzzle.name(seat)) }
+  }
+
+  expect tab.is_visible("Caught out!")
+}
+
+test "no run of clicks breaks the page" {
+  set_time_limit(5m)
+  simulate(only: [], () => open_tab("/").run_random_steps(60))
 }
