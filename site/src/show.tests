@@ -68,3 +68,14 @@ test "sound is off until it's asked for, and the show runs to its end with it on
   solve_monday(tab)
   expect watch(tab).ends_with("skip! Ivy")
 }
+
+test "each child steps out once the last beat has landed on them" {
+  tab = open_tab("/")
+  solve_monday(tab)
+  wait(2s)
+  expect tab.texts(css(".pointed_at .name")) == ["Fay"] and tab.count(css(".player.out")) == 0
+  wait(200ms)
+  expect tab.texts(css(".player.out text")) == ["Fay", "1st"]
+  wait(1800ms)
+  expect tab.texts(css(".player.out text")) == ["Ben", "2nd", "Fay", "1st"]
+}
