@@ -28,6 +28,7 @@ main {
 }
 
 .notebook {
+  container: notebook / inline-size;
   display: grid;
   grid-template-columns: minmax(0, 1fr);
   gap: 1.25rem;

@@ -42,7 +42,7 @@
 .right { display: flex; color: var(--pen-green); }
 .wrong { display: flex; color: var(--pen-red); }
 
-@media (max-width: 34rem) {
+@container notebook (max-width: 30rem) {
   .exit-table :is(th, td) { font-size: 0.8rem; }
   .exit-table th[scope="col"] { font-size: 0.62rem; }
   .exit-table th:first-child { width: 2.4rem; }
