@@ -44,3 +44,18 @@ test "the puzzle can be played when storage is damaged or full" {
   solve_monday(tab)
   expect read_row(tab, 1) == "2nd 1st 3rd Won 4th Pip 4"
 }
+
+// The first release saved this text, and players' browsers may still hold it.
+test "work that an earlier version saved opens in the same puzzle" {
+  tab = open_tab("/")
+  monday = `{"exits":[4,2,1,3,6,5,0,7],"start":7,"beats":6,"crossed_off":[]}`
+  tuesday = `{"exits":[1,null,4,null,null,null,null,7],"crossed_off":[8,12]}`
+  tab.store(:local, "tables", `{"seniors 7":[` + "{monday},{tuesday}" + `]}`)
+  tab.store(:local, "bookmarks", `[{"level":"seniors","week":7}]`)
+  later = open_tab("/")
+  expect later.address() == "/?level=seniors&week=7"
+  expect read_row(later, 1) == "7th 3rd 2nd 4th 1st 6th 5th Won Pip 6"
+  expect read_row(later, 2) == "? 1st ? ? 3rd ? ? Won ? ?"
+  expect later.count(css(".day .right")) == 1
+  expect later.texts(css(".length[aria-pressed=true]")) == ["8", "12"]
+}
