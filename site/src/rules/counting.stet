@@ -1,4 +1,5 @@
 // How a ring of children is counted out. Seats are numbered clockwise from 0.
+import ./brief { gets_beat, is_counted_out, is_nearest, steps_clockwise }
 
 pub const fewest_beats = 3
 pub const most_beats = 12
@@ -12,10 +13,6 @@ pub const all_lengths: List<Beats> = [3, 4, 5, 6, 7, 8, 9, 10, 11, 12]
 // The rhyme is said once in each turn, and turn 0 sends the first child out.
 pub type Turn = Size
 
-spec fn steps_clockwise(children: Int, from: Int, to: Int) -> Int {
-  if to >= from { to - from } else { to - from + children }
-}
-
 pub fn seat_after(children: RingSize, seat: Seat) -> Seat {
   claim if seat < children { steps_clockwise(children, seat, result) == 1 }
 
@@ -25,12 +22,7 @@ pub fn seat_after(children: RingSize, seat: Seat) -> Seat {
 // Returns the nearest child who's still in, looking clockwise and beginning with `from` itself.
 pub fn next_in(children: RingSize, out: [Seat], from: Seat) -> Seat {
   require from < children
-  claim result < children and not out.has(result)
-  claim every seat in 0..children {
-    if steps_clockwise(children, from, seat) < steps_clockwise(children, from, result) {
-      out.has(seat)
-    }
-  }
+  claim is_nearest(children, out, from, result)
 
   for seat in from..children {
     if not out.has(seat) { return seat }
@@ -48,9 +40,18 @@ pub fn next_in(children: RingSize, out: [Seat], from: Seat) -> Seat {
 pub fn seat_of_beat(children: RingSize, out: [Seat], from: Seat, beat: Int) -> Seat {
   require from < children
   claim result < children and not out.has(result)
+  claim if beat >= 1 { gets_beat(children, out, from, beat, result) }
 
-  if beat <= 1 { return next_in(children, out, from) }
-  next_in(children, out, seat_after(children, seat_of_beat(children, out, from, beat - 1)))
+  if beat <= 1 {
+    first = next_in(children, out, from)
+    proof brief.first_beat(children, out, from, first)
+    return first
+  }
+
+  previous = seat_of_beat(children, out, from, beat - 1)
+  next = next_in(children, out, seat_after(children, previous))
+  proof brief.next_beat(children, out, from, beat - 1, previous, next)
+  next
 }
 
 // Counting begins at the starting child, and resumes just after whoever last stepped out.
@@ -62,6 +63,7 @@ pub fn resume_from(children: RingSize, start: Seat, out: [Seat]) -> Seat {
 pub fn exit_order(children: RingSize, start: Seat, beats: Beats) -> List<Seat> {
   require start < children
   claim result.size == children
+  claim is_counted_out(children, start, beats, result)
   claim every turn, seat in result {
     seat
       == seat_of_beat(children, result[..turn], resume_from(children, start, result[..turn]), beats)

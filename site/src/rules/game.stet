@@ -1,4 +1,5 @@
 // One game of counting out, and how to rig it.
+import ./brief { is_counted_out }
 import ./counting { Beats, RingSize, Seat, Turn, all_lengths, exit_order }
 
 // Only `play` makes a Game, so its order is always the one that its start and beats produce.
@@ -10,12 +11,23 @@ pub type Game {
 }
   claim @start < @children and @order.size == @children
   claim @order == exit_order(@children, @start, @beats)
+  claim is_counted_out(@children, @start, @beats, @order)
 
 pub fn play(children: RingSize, start: Seat, beats: Beats) -> Game {
   require start < children
   claim result.children == children and result.start == start and result.beats == beats
 
   Game { children, start, beats, order: exit_order(children, start, beats) }
+}
+
+// Whoever counts by the brief's rule gets the same order as the page does.
+pub proof fn is_the_only_order(game: Game, order: [Seat]) {
+  require is_counted_out(game.children, game.start, game.beats, order)
+  claim order == game.order
+
+  brief.one_order_is_counted_out(
+    game.children, game.start, game.beats, order, game.order, game.children,
+  )
 }
 
 pub fn Game.winner(self) -> Seat { @order[@children - 1] }

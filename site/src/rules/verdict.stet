@@ -1,5 +1,6 @@
 // Marks a row by counting it out and holding it to the clues, without looking up the answer.
-import ./counting { Turn }
+import ./brief { is_counted_out }
+import ./counting { Seat, Turn }
 import ./day { Day }
 import ./game { Game, play }
 import ./row { Row }
@@ -22,6 +23,14 @@ pub fn judge(day: Day, row: Row) -> Verdict {
       and every turn, seat in play(day.answer.children, start, beats).order {
         row.exits[turn] == seat
       }
+  }
+
+  // That's so by the brief's rule too, and not only by the page's own way of counting.
+  claim if result is :solved {
+    row.start is some(start) and row.beats is some(beats) and any order: List<Seat> {
+      is_counted_out(row.exits.size, start, beats, order)
+        and every turn, seat in order { row.exits[turn] == seat }
+    }
   }
 
   // The right answer is never turned down, and nothing else is ever accepted.

@@ -1,0 +1,86 @@
+// What follows from the brief's rule.
+part of brief
+
+// A longer stretch of the ring has more children in it, unless all that it adds are out.
+proof fn stretch(children: Int, out: [Size], from: Int, near: Int, far: Int) {
+  require 0 <= near <= far
+  decreases far
+  claim 0 <= still_in(children, out, from, near) <= still_in(children, out, from, far)
+  claim (still_in(children, out, from, near) == still_in(children, out, from, far))
+    == every steps in near..far { is_out(out, seat_along(children, from, steps)) }
+  claim still_in(children, out, from, far) - still_in(children, out, from, near) <= far - near
+
+  if near < far { stretch(children, out, from, near, far - 1) }
+}
+
+pub proof fn first_beat(children: Int, out: [Size], from: Int, seat: Int) {
+  require 0 <= from < children and is_nearest(children, out, from, seat)
+  claim gets_beat(children, out, from, 1, seat)
+
+  place = steps_clockwise(children, from, seat)
+  stretch(children, out, from, 0, place)
+  stretch(children, out, from, place, children)
+  prove seat_along(children, from, place) == seat
+}
+
+proof fn remainder_moves_on(number: Int, lap: Int) {
+  require number >= 1 and lap > 0
+  claim number % lap == if (number - 1) % lap + 1 == lap { 0 } else { (number - 1) % lap + 1 }
+}
+
+pub proof fn next_beat(children: Int, out: [Size], from: Int, beat: Int, seat: Int, next: Int) {
+  require 0 <= from < children and beat >= 1 and gets_beat(children, out, from, beat, seat)
+  require is_nearest(children, out, seat_along(children, seat, 1), next)
+  claim gets_beat(children, out, from, beat + 1, next)
+
+  (here, there) = (steps_clockwise(children, from, seat), steps_clockwise(children, from, next))
+  prove seat_along(children, from, here) == seat and seat_along(children, from, there) == next
+  remainder_moves_on(beat, still_in(children, out, from, children))
+  stretch(children, out, from, here, here + 1)
+  stretch(children, out, from, there, children)
+  if here < there {
+    stretch(children, out, from, here + 1, there)
+  } else {
+    stretch(children, out, from, here + 1, children)
+    stretch(children, out, from, 0, there)
+  }
+}
+
+pub proof fn one_child_gets_a_beat(
+  children: Int,
+  out: [Size],
+  from: Int,
+  beat: Int,
+  one: Int,
+  other: Int,
+) {
+  require 0 <= from < children
+  require gets_beat(children, out, from, beat, one) and gets_beat(children, out, from, beat, other)
+  claim one == other
+
+  (here, there) = (steps_clockwise(children, from, one), steps_clockwise(children, from, other))
+  prove seat_along(children, from, here) == one and seat_along(children, from, there) == other
+  stretch(children, out, from, min(here, there), max(here, there))
+}
+
+// The rule leaves no choice, so two orders that keep it agree for any number of turns.
+pub proof fn one_order_is_counted_out(
+  children: Int,
+  start: Int,
+  beats: Int,
+  one: [Size],
+  other: [Size],
+  turns: Int,
+) {
+  require 0 <= start < children and 0 <= turns <= children
+  require is_counted_out(children, start, beats, one)
+    and is_counted_out(children, start, beats, other)
+  claim one[..turns] == other[..turns]
+
+  if turns > 0 {
+    turn = turns - 1
+    one_order_is_counted_out(children, start, beats, one, other, turn)
+    from = count_begins(children, start, one, turn)
+    one_child_gets_a_beat(children, one[..turn], from, beats, one[turn], other[turn])
+  }
+}
