@@ -41,6 +41,13 @@ pub fn Day.scrap_against(self, game: Game) -> Size? {
   @gossip.find_where(scrap => not scrap.is_true(game, @yesterday))
 }
 
+// The setter shows the first two exits, or any one but the winner's. The hints' reasons rely on it.
+pub spec fn Day.has_foothold(self) -> Bool { is_foothold(@shown, @answer.children) }
+
+pub spec fn is_foothold(shown: [Turn], children: Int) -> Bool {
+  shown == [0, 1] or (shown.size == 1 and shown[0] < children - 1)
+}
+
 pub fn Day.mentions_yesterday(self) -> Bool { not fits_gossip(@answer, @gossip, none) }
 
 // Keeps whatever is true of the proposed gossip, and adds more until it separates the answer from

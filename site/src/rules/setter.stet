@@ -2,7 +2,7 @@
 import random { Rng }
 import ./children { Child, smallest }
 import ./counting { RingSize, Turn, all_lengths }
-import ./day { has_exits }
+import ./day { has_exits, is_foothold }
 import ./game { Game, all_games }
 import ./gossip { Scrap }
 import ./levels { Foothold, Level }
@@ -10,6 +10,8 @@ import ./puzzle { Puzzle }
 import ./rumors { Mill, order_kinds, plain_kinds }
 
 pub fn set_puzzle(level: Level, week: Int) -> Puzzle {
+  claim every day in result.days { day.has_foothold() }
+
   var rng = random.stream(week, Int(level))
   var puzzle = Puzzle(gather_ring(level.children, edit rng))
   footholds = level.footholds()
@@ -39,6 +41,8 @@ fn choose_clues(
   trials: Int,
   edit rng: Rng,
 ) -> (List<Turn>, List<Scrap>) {
+  claim is_foothold(result.0, answer.children)
+
   var shown = opening_turns(foothold)
   suspects = all_games(answer.children).filter(game => has_exits(game, answer, shown))
   var mill = Mill { answer, yesterday, suspects }
