@@ -48,3 +48,10 @@ pub spec fn is_nearest(children: Int, out: [Size], from: Int, seat: Int) -> Bool
     }
   }
 }
+
+// Whether each child of one list stands some seats clockwise from their match in the other.
+pub spec fn is_turned(children: Int, seats: Int, order: [Size], turned: [Size]) -> Bool {
+  turned.size == order.size and every i, seat in order {
+    seat < children and turned[i] == seat_along(children, seat, seats)
+  }
+}

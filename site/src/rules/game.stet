@@ -1,5 +1,5 @@
 // One game of counting out, and how to rig it.
-import ./brief { is_counted_out }
+import ./brief { is_counted_out, steps_clockwise }
 import ./counting { Beats, RingSize, Seat, Turn, all_lengths, exit_order }
 
 // Only `play` makes a Game, so its order is always the one that its start and beats produce.
@@ -27,6 +27,18 @@ pub proof fn is_the_only_order(game: Game, order: [Seat]) {
 
   brief.one_order_is_counted_out(
     game.children, game.start, game.beats, order, game.order, game.children,
+  )
+}
+
+// Once the length is known, any one exit gives the start away.
+pub proof fn one_exit_fixes_the_start(one: Game, other: Game, turn: Turn) {
+  require one.children == other.children and one.beats == other.beats
+  require turn < one.children and one.order[turn] == other.order[turn]
+  claim one.start == other.start
+
+  seats = steps_clockwise(one.children, one.start, other.start)
+  brief.exits_turn_with_the_start(
+    one.children, seats, one.start, one.beats, one.order, other.order, one.children,
   )
 }
 

@@ -84,3 +84,65 @@ pub proof fn one_order_is_counted_out(
     one_child_gets_a_beat(children, one[..turn], from, beats, one[turn], other[turn])
   }
 }
+
+// Turning the whole ring by some seats doesn't change how many in a stretch of it are still in.
+proof fn turned_stretch(
+  children: Int,
+  seats: Int,
+  out: [Size],
+  turned: [Size],
+  from: Int,
+  places: Int,
+) {
+  require 0 <= seats < children and 0 <= from < children and 0 <= places <= children
+  require is_turned(children, seats, out, turned)
+  claim still_in(children, turned, seat_along(children, from, seats), places)
+    == still_in(children, out, from, places)
+
+  prove every steps in 0..places {
+    is_out(turned, seat_along(children, seat_along(children, from, seats), steps))
+      == is_out(out, seat_along(children, from, steps))
+  }
+}
+
+// Moving the start round by some seats moves every exit round by as many.
+pub proof fn exits_turn_with_the_start(
+  children: Int,
+  seats: Int,
+  start: Int,
+  beats: Int,
+  order: [Size],
+  turned: [Size],
+  turns: Int,
+) {
+  require 0 <= seats < children and 0 <= start < children and 0 <= turns <= children
+  require is_counted_out(children, start, beats, order)
+  require is_counted_out(children, seat_along(children, start, seats), beats, turned)
+  claim is_turned(children, seats, order[..turns], turned[..turns])
+
+  if turns > 0 {
+    turn = turns - 1
+    exits_turn_with_the_start(children, seats, start, beats, order, turned, turn)
+    from = count_begins(children, start, order, turn)
+    moved = seat_along(children, order[turn], seats)
+    prove count_begins(children, seat_along(children, start, seats), turned, turn)
+      == seat_along(children, from, seats)
+    turned_stretch(children, seats, order[..turn], turned[..turn], from, children)
+    turned_stretch(
+      children,
+      seats,
+      order[..turn],
+      turned[..turn],
+      from,
+      steps_clockwise(children, from, order[turn]),
+    )
+    one_child_gets_a_beat(
+      children,
+      turned[..turn],
+      seat_along(children, from, seats),
+      beats,
+      turned[turn],
+      moved,
+    )
+  }
+}
