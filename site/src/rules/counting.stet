@@ -21,8 +21,9 @@ pub fn seat_after(children: RingSize, seat: Seat) -> Seat {
 
 // Returns the nearest child who's still in, looking clockwise and beginning with `from` itself.
 pub fn next_in(children: RingSize, out: [Seat], from: Seat) -> Seat {
-  require from < children
+  require from < children and out.size < children
   claim is_nearest(children, out, from, result)
+  claim never panics
 
   for seat in from..children {
     if not out.has(seat) { return seat }
@@ -32,13 +33,16 @@ pub fn next_in(children: RingSize, out: [Seat], from: Seat) -> Seat {
     if not out.has(seat) { return seat }
   }
 
+  proof brief.someone_is_left(children, out)
   panic("nobody is left in the ring")
 }
 
 // Returns who gets a beat of the rhyme, where the first is beat 1. Each beat moves on by one child
 // who's still in.
 pub fn seat_of_beat(children: RingSize, out: [Seat], from: Seat, beat: Int) -> Seat {
-  require from < children
+  require from < children and out.size < children
+  claim terminates
+  claim never panics except ["deep recursion"]
   claim result < children and not out.has(result)
   claim if beat >= 1 { gets_beat(children, out, from, beat, result) }
 
@@ -62,6 +66,8 @@ pub fn resume_from(children: RingSize, start: Seat, out: [Seat]) -> Seat {
 // Returns the seats in the order that they go out, with the winner last.
 pub fn exit_order(children: RingSize, start: Seat, beats: Beats) -> List<Seat> {
   require start < children
+  claim terminates
+  claim never panics except ["deep recursion"]
   claim result.size == children
   claim is_counted_out(children, start, beats, result)
   claim every turn, seat in result {

@@ -1,5 +1,5 @@
 // One game of counting out, and how to rig it.
-import ./brief { is_counted_out, steps_clockwise }
+import ./brief { is_counted_out, seat_along, steps_clockwise }
 import ./counting { Beats, RingSize, Seat, Turn, all_lengths, exit_order }
 
 // Only `play` makes a Game, so its order is always the one that its start and beats produce.
@@ -16,6 +16,8 @@ pub type Game {
 pub fn play(children: RingSize, start: Seat, beats: Beats) -> Game {
   require start < children
   claim result.children == children and result.start == start and result.beats == beats
+  claim terminates
+  claim never panics except ["deep recursion"]
 
   Game { children, start, beats, order: exit_order(children, start, beats) }
 }
@@ -42,6 +44,18 @@ pub proof fn one_exit_fixes_the_start(one: Game, other: Game, turn: Turn) {
   )
 }
 
+// One exit never rules out a length, since some start sends any child out at any turn.
+pub proof fn some_start_gives(children: RingSize, beats: Beats, turn: Turn, seat: Seat) {
+  require turn < children and seat < children
+  claim any start in 0..children { play(children, start, beats).order[turn] == seat }
+
+  order = play(children, 0, beats).order
+  start = steps_clockwise(children, order[turn], seat)
+  turned = play(children, start, beats).order
+  brief.exits_turn_with_the_start(children, start, 0, beats, order, turned, children)
+  prove turned[turn] == seat_along(children, order[turn], start)
+}
+
 pub fn Game.winner(self) -> Seat { @order[@children - 1] }
 
 // A child's turn is the number of children who go out before them.
@@ -57,6 +71,8 @@ pub fn all_games(children: RingSize) -> List<Game> {
     every beats: Beats { result.has(play(children, start, beats)) }
   }
 
+  claim every game in result { game.children == children }
+
   all_lengths.flat_map(beats => List.filled_by(children, start => play(children, start, beats)))
 }
 
@@ -65,7 +81,9 @@ pub fn all_games(children: RingSize) -> List<Game> {
 pub fn rig(children: RingSize, beats: Beats, winner: Seat) -> Game {
   require winner < children
   claim result.children == children and result.beats == beats and result.winner() == winner
+  claim never panics except ["deep recursion"]
 
+  proof some_start_gives(children, beats, children - 1, winner)
   for start in 0..children {
     game = play(children, start, beats)
     if game.winner() == winner { return game }

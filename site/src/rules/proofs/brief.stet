@@ -146,3 +146,17 @@ pub proof fn exits_turn_with_the_start(
     )
   }
 }
+
+pub proof fn someone_is_left(children: Size, out: [Size]) {
+  require out.size < children
+  claim any seat in 0..children { not out.has(seat) }
+
+  if every seat in 0..children { out.has(seat) } {
+    pigeonhole_in_range(
+      range_list(0, children),
+      seat => out.find_where(gone => gone == seat) else 0,
+      0,
+      out.size,
+    )
+  }
+}
