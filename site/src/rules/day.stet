@@ -38,6 +38,12 @@ pub fn Day.fits(self, game: Game, yesterday: Game?) -> Bool {
 
 // Returns the position of the first scrap that would be false of a game.
 pub fn Day.scrap_against(self, game: Game) -> Size? {
+  claim if result is some(index) {
+    @gossip.get(index) is some(scrap) and not scrap.is_true(game, @yesterday)
+  }
+
+  claim (result is none) == every scrap in @gossip { scrap.is_true(game, @yesterday) }
+
   @gossip.find_where(scrap => not scrap.is_true(game, @yesterday))
 }
 

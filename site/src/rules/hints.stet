@@ -1,8 +1,11 @@
 // Finds the next step towards solving a row.
+import ./brief { gets_beat, seat_along }
 import ./counting { Beats, Seat, Turn, all_lengths }
 import ./day { Day, has_exits }
-import ./game { Game, all_games }
+import ./game { Game, all_games, one_exit_fixes_the_start, play, some_start_gives }
 import ./row { Row }
+
+part proofs/hints
 
 pub type Hint =
   | wrong_beats(Beats)
@@ -30,15 +33,82 @@ spec fn is_sound(hint: Hint, answer: Game) -> Bool {
   }
 }
 
+// What each of the sentences in words/advice.stet asks the player to believe.
+spec fn has_true_reason(hint: Hint, day: Day) -> Bool {
+  match hint {
+    :against_gossip(index, lengths) => day.gossip.get(index) is some(:length(scrap))
+      and every beats in lengths { not scrap.is_true(beats, day.yesterday) }
+    :against_exits(lengths) => day.shown == [0, 1]
+      and every beats in lengths { not gives_second_exit(day.answer, beats) }
+    :against_count(game) => is_forced_start(day, game)
+      and any scrap in day.gossip { not scrap.is_true(game, day.yesterday) }
+    :start(_) => is_forced_start(day, day.answer)
+    // These rest on the answer and the row, which `is_sound` and `is_due` cover.
+    :wrong_beats(_)
+      | :wrong_start(_)
+      | :wrong_exit(_, _)
+      | :wrong_cross(_)
+      | :beats(_)
+      | :exit(_, _) => true
+  }
+}
+
+spec fn gives_second_exit(answer: Game, beats: Int) -> Bool {
+  from = seat_along(answer.children, answer.order[0], 1)
+  gets_beat(answer.children, answer.order[..1], from, beats, answer.order[1])
+}
+
+// Whether a game has the only start from which its length gives the day's first printed exit.
+spec fn is_forced_start(day: Day, game: Game) -> Bool {
+  day.shown.first() is some(turn) and game.children == day.answer.children and every other: Game {
+    if other.children == game.children and other.beats == game.beats {
+      (other.order.get(turn) == day.answer.order.get(turn)) == (other.start == game.start)
+    }
+  }
+}
+
+// A hint takes back something that's there, or adds something that isn't, and skips no step.
+spec fn is_due(hint: Hint, row: Row, answer: Game) -> Bool {
+  match hint {
+    :wrong_beats(beats) => row.beats == beats
+    :wrong_start(seat) => row.start == seat
+    :wrong_exit(seat, turn) => turn < row.exits.size and row.exits[turn] == seat
+    :wrong_cross(beats) => row.crossed_off.has(beats)
+    :against_gossip(_, lengths) | :against_exits(lengths) => not lengths.is_empty()
+      and every beats in lengths { not row.crossed_off.has(beats) }
+    :against_count(game) => not row.crossed_off.has(game.beats)
+    :beats(beats) => row.beats is none
+      and every other: Beats { row.crossed_off.has(other) == (other != beats) }
+    :start(_) => row.start is none and row.beats == answer.beats
+    :exit(_, turn) => row.start == answer.start
+      and row.beats == answer.beats
+      and turn < row.exits.size
+      and row.exits[turn] is none
+      and every earlier in 0..turn { row.exits[earlier] == answer.order.get(earlier) }
+  }
+}
+
 // Returns none once the row is solved.
 pub fn next_hint(day: Day, row: Row) -> Hint? {
   claim if result is some(hint) { is_sound(hint, day.answer) }
+  claim if result is some(hint) { is_due(hint, row, day.answer) }
+  claim if result is some(hint) and day.has_foothold() { has_true_reason(hint, day) }
+  claim if row.exits.size == day.answer.children {
+    (result is none)
+      == (row.start == day.answer.start
+        and row.beats == day.answer.beats
+        and every turn, seat in day.answer.order { row.exits[turn] == seat })
+  }
 
   if find_mistake(day.answer, row) is some(hint) { return hint }
   if row.beats is none {
-    return narrow_lengths(day, all_lengths.filter(beats => row.allows(beats)))
+    open = all_lengths.filter(beats => row.allows(beats))
+    prove every beats: Beats { all_lengths.has(beats) }
+    prove every beats: Beats { open.has(beats) != row.crossed_off.has(beats) }
+    return narrow_lengths(day, open)
   }
 
+  proof start_is_forced(day, day.answer)
   if row.start is none { return :start(day.answer.start) }
   turn = try row.exits.find(none)
   :exit(day.answer.order[turn], turn)
@@ -57,6 +127,16 @@ fn find_mistake(answer: Game, row: Row) -> Hint? {
 
 // The easiest reasons to rule out one of the `open` lengths come first.
 fn narrow_lengths(day: Day, open: [Beats]) -> Hint {
+  claim is_sound(result, day.answer)
+  claim if day.has_foothold() { has_true_reason(result, day) }
+  claim match result {
+    :against_gossip(_, lengths) | :against_exits(lengths) => not lengths.is_empty()
+      and every beats in lengths { open.has(beats) }
+    :against_count(game) => open.has(game.beats)
+    :beats(beats) => every other in open { other == beats }
+    else => false
+  }
+
   wrong = open.filter(beats => beats != day.answer.beats)
   for index, scrap in day.gossip {
     :length(about_length) = scrap else continue
@@ -67,6 +147,20 @@ fn narrow_lengths(day: Day, open: [Beats]) -> Hint {
   rivals = all_games(day.answer.children)
     .filter(game => wrong.has(game.beats) and has_exits(game, day.answer, day.shown))
   lengths = wrong.filter(beats => not rivals.any(game => game.beats == beats))
+  prove every beats in lengths {
+    if day.has_foothold() {
+      day.shown == [0, 1] and not gives_second_exit(day.answer, beats)
+    }
+  } by {
+    only_two_exits_rule_out(day, beats)
+  }
+
+  prove every rival in rivals {
+    if day.has_foothold() { is_forced_start(day, rival) }
+  } by {
+    start_is_forced(day, rival)
+  }
+
   if not lengths.is_empty() { return :against_exits(lengths) }
   if rivals.first() is some(rival) { :against_count(rival) } else { :beats(day.answer.beats) }
 }
