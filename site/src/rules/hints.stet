@@ -165,7 +165,53 @@ fn narrow_lengths(day: Day, open: [Beats]) -> Hint {
   if rivals.first() is some(rival) { :against_count(rival) } else { :beats(day.answer.beats) }
 }
 
+// Whether a row now has what a hint said that it would.
+spec fn is_done(hint: Hint, row: Row) -> Bool {
+  match hint {
+    :wrong_beats(beats) => row.crossed_off.has(beats)
+    :wrong_start(_) => row.start is none
+    :wrong_exit(seat, _) => row.printed.has(seat) or not row.exits.has(seat)
+    :wrong_cross(beats) => not row.crossed_off.has(beats)
+    :against_gossip(_, lengths) | :against_exits(lengths) => every beats in lengths {
+      row.crossed_off.has(beats)
+    }
+    :against_count(game) => row.crossed_off.has(game.beats)
+    :beats(beats) => row.beats == beats
+    :start(seat) => row.start == seat
+    :exit(seat, turn) =>
+      turn < row.exits.size and (row.exits[turn] == seat or not row.can_write(seat, turn))
+  }
+}
+
+// Whether every change to a row either put something right, or took away something wrong.
+spec fn does_no_harm(before: Row, after: Row, answer: Game) -> Bool {
+  is_start_safe = after.start == before.start
+    or after.start == answer.start
+    or (after.start is none and before.start != answer.start)
+  is_length_safe = after.beats == before.beats
+    or after.beats == answer.beats
+    or (after.beats is none and before.beats != answer.beats)
+  are_crosses_safe = every beats: Beats {
+    is_crossed = after.crossed_off.has(beats)
+    is_crossed == before.crossed_off.has(beats) or is_crossed == (beats != answer.beats)
+  }
+
+  are_exits_safe = after.exits.size == before.exits.size and every turn, was in before.exits {
+    (now, right) = (after.exits[turn], answer.order.get(turn))
+    now == was or now == right or (now is none and was != right)
+  }
+
+  is_start_safe and is_length_safe and are_crosses_safe and are_exits_safe
+}
+
 pub fn Hint.apply(self, edit row: Row) {
+  claim row.printed == old row.printed
+  claim every answer: Game {
+    if is_sound(self, answer) and is_due(self, old row, answer) {
+      is_done(self, row) and does_no_harm(old row, row, answer)
+    }
+  }
+
   match self {
     :wrong_beats(beats) => row.cross_off(beats)
     :wrong_start(_) => row.start = none
