@@ -1,4 +1,5 @@
 // What the ring looks like at one turn of a row that may be only partly filled in.
+import ./brief { gets_beat }
 import ./counting { RingSize, Seat, Turn, most_beats, next_in, seat_after, seat_of_beat }
 import ./row { Row }
 
@@ -23,7 +24,29 @@ fn out_before(children: RingSize, row: Row, turn: Turn) -> List<Seat> {
 
 // Returns the beats of the longest rhyme that would land on a child.
 pub fn Scene.beats_on(self, children: RingSize, seat: Seat) -> List<Int> {
+  claim every beat in result { @first_beat is not none and 1 <= beat <= 12 }
+  claim if @first_beat is some(from) {
+    every beat in 1..=12 {
+      result.has(beat) == gets_beat(children, @out, from, beat, seat)
+    }
+  }
+
   from = @first_beat else return []
+  prove every beat in 1..=12 {
+    if from < children and @out.size < children and gets_beat(children, @out, from, beat, seat) {
+      seat_of_beat(children, @out, from, beat) == seat
+    }
+  } by {
+    brief.one_child_gets_a_beat(
+      children,
+      @out,
+      from,
+      beat,
+      seat,
+      seat_of_beat(children, @out, from, beat),
+    )
+  }
+
   List
     .filled_by(most_beats, i => i + 1)
     .filter(beat => seat_of_beat(children, @out, from, beat) == seat)

@@ -1,3 +1,5 @@
+import ./day { settle }
+import ./game { play }
 import ./samples { filled_row, sample_day }
 
 fn chalk(scene: Scene) -> List<List<Int>> { List.filled_by(5, seat => scene.beats_on(5, seat)) }
@@ -25,4 +27,28 @@ test "a gap stops the count, unless the end of the row shows who was left" {
 
 test "there's nothing to count once only the winner is left" {
   expect scene_at(5, filled_row(0, 3, [2, 0, 4, 1]), 4) == Scene { out: [2, 0, 4, 1] }
+}
+
+test "whichever exits of a game are written, the chalk never misleads" {
+  children = each(5..=8)
+  game = play(children, 2, each(3, 7, 12))
+  blank = Row(settle(game, none, [], []))
+  for written in 0..(1 << (children - 1)) {
+    var row = copy blank
+    row.start = game.start
+    for turn, seat in game.order {
+      if ((written >> turn) & 1) == 1 { row.write(seat, turn) }
+    }
+
+    for turn in 0..children - 1 {
+      scene = scene_at(children, row, turn)
+      expect scene.out.all(seat => game.order[..turn].has(seat))
+
+      knows_who_is_out = not row.exits[..turn].has(none) or not row.exits[turn..].has(none)
+      can_count = knows_who_is_out and (turn == 0 or row.exits[turn - 1] is not none)
+      expect (scene.out.size == turn) == knows_who_is_out
+      expect (scene.first_beat is not none) == can_count
+      expect scene.beats_on(children, game.order[turn]).has(game.beats) == can_count
+    }
+  }
 }

@@ -39,6 +39,21 @@ pub fn judge(day: Day, row: Row) -> Verdict {
       and row.beats == day.answer.beats
       and every turn, seat in day.answer.order { row.exits[turn] == seat })
 
+  // A row is marked as soon as it has no blank.
+  claim (result is :unfinished) == (row.start is none or row.beats is none or row.exits.has(none))
+
+  // The hand stops at the first exit that's miscounted, and a row that has one is told so.
+  claim if not row.exits.has(none) and row.start is some(start) and row.beats is some(beats) {
+    order = play(day.answer.children, start, beats).order
+    if result is :miscounted(wrong) {
+      wrong < order.size
+        and row.exits[wrong] != order[wrong]
+        and every turn in 0..wrong { row.exits[turn] == order[turn] }
+    } else {
+      every turn, seat in order { row.exits[turn] == seat }
+    }
+  }
+
   game = completed_game(day, row) else return :unfinished
   for turn, seat in game.order {
     if row.exits[turn] != seat { return :miscounted(turn) }
