@@ -1,5 +1,9 @@
+import ../rules/game { Game, all_games }
 import ../rules/gossip { Scrap }
+import ../rules/levels { Level }
 import ../rules/samples { sample_puzzle }
+import ../rules/setter { set_puzzle }
+import ./reader { Guess, count_out }
 
 // Monday's 3 beats sent out Cal, Ada, Eli and Ben. Tuesday's 6 start on Ada, and send out Ada, Cal,
 // Ben and Eli. A false scrap would be dropped, so each sentence below has to be true of that.
@@ -53,3 +57,32 @@ expect length_line(:odd, "Monday").1 == "That rhyme had an odd number of beats. 
 
 expect length_line(:shorter_than_yesterday, "Monday").1
   == "Pip picked a shorter rhyme than Monday’s."
+
+fn as_guess(puzzle: Puzzle, game: Game) -> Guess {
+  count_out(puzzle.ring.map(child => "{child.label}"), puzzle.name(game.start), game.beats)
+}
+
+// The claims take `Scrap.is_true` on trust, and a player only has the sentence.
+test "a sentence is true of just the games that its scrap is" {
+  set_time_limit(120s)
+  level = each(Level.infants, Level.juniors, Level.seniors)
+  for week in 1..=52 {
+    puzzle = set_puzzle(level, week)
+    answers = puzzle.days.map(day => as_guess(puzzle, day.answer))
+    for today, day in puzzle.days {
+      for game in all_games(puzzle.size) {
+        truths = as_guess(puzzle, game).true_remarks(answers[..today])
+        for index, scrap in day.gossip {
+          said = quote(puzzle, today, index)
+          remark = if puzzle.ring.has(said.teller) {
+            "{said.teller.label}: {said.text}"
+          } else {
+            said.text
+          }
+
+          expect truths.has(remark) == scrap.is_true(game, day.yesterday)
+        }
+      }
+    }
+  }
+}
