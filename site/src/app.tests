@@ -41,6 +41,28 @@ test "a row is ticked only while it's right" {
   expect (tab.count(css(".day .right")), tab.count(css(".day .wrong"))) == (0, 1)
 }
 
+test "a row that counts out properly but breaks the gossip is marked wrong" {
+  tab = open_tab("/")
+  fill(tab, "Monday", "Gus 2nd, Ivy 3rd, Ben 4th, Start Gus, Beats 5")
+  expect (tab.count(css(".day .right")), tab.count(css(".day .wrong"))) == (0, 1)
+}
+
+test "the cells offer every start, every length and every position that isn't printed" {
+  tab = open_tab("/?level=seniors&week=7")
+  (column, options) = each(
+    ("Start", "? Ada Dot Eli Gus Ivy Joe Mei Pip"),
+    ("Beats", "? 3 4 5 6 7 8 9 10 11 12"),
+    ("Mei", "? 1st 2nd 3rd 5th 6th 7th"),
+  )
+  expect tab.texts(css("[aria-label='{column} on Thursday'] option")).join(" ") == options
+}
+
+test "a day with the most gossip shows all of it" {
+  tab = open_tab("/?level=infants&week=4600")
+  tab.click("Wednesday")
+  expect Set.of(tab.texts(css(".scrap"))).size == 7
+}
+
 test "lengths are crossed off for one day at a time" {
   tab = open_tab("/")
   for beats in [3, 5, 7, 5] { tab.click("Cross off {beats}") }
@@ -70,6 +92,26 @@ test "a hint doesn't lean on a day that hasn't been solved" {
   tab.click("Hint")
   expect tab.texts(css(".advice")) == ["This gossip mentions Monday, so solve that row first."]
   expect tab.count(css(".length[aria-pressed=true]")) == 0
+}
+
+test "a hint waits for the day before only, and only if the gossip mentions it" {
+  tab = open_tab("/?level=seniors&week=7")
+  tab.click("Thursday")
+  tab.click("Hint")
+  expect tab.texts(css(".advice")) == ["This gossip mentions Wednesday, so solve that row first."]
+
+  tab.click("Wednesday")
+  fill(tab, "Wednesday", "Start Dot, Beats 3")
+  for place in ["2nd", "3rd", "4th", "5th", "6th"] {
+    tab.click("Hint")
+    expect tab.texts(css(".turn[aria-pressed=true] small")) == ["{place} out"]
+  }
+
+  tab.click("Hint")
+  expect read_row(tab, 3) == "6th 3rd 5th 1st 7th 4th 2nd Won Dot 3"
+  tab.click("Thursday")
+  tab.click("Hint")
+  expect tab.texts(css(".length[aria-pressed=true]")) == ["3", "5", "7", "9", "11"]
 }
 
 test "the rules can be read and put away" {

@@ -4,7 +4,12 @@ import ./playing { fill, read_caption, read_row, solve_monday, tap }
 with test_tabs
 
 fn read_chalk(tab: BrowserTab) -> Text {
-  List.filled_by(5, seat => tab.texts(css(".beats[data-seat='{seat}'] text")).join(" ")).join(" | ")
+  List
+    .filled_by(
+      tab.count(css(".player")),
+      seat => tab.texts(css(".beats[data-seat='{seat}'] text")).join(" "),
+    )
+    .join(" | ")
 }
 
 test "the ring opens at the count after the printed exit" {
@@ -14,6 +19,11 @@ test "the ring opens at the count after the printed exit" {
   expect read_chalk(tab) == "4 8 12 |  | 1 5 9 | 2 6 10 | 3 7 11"
   expect read_caption(tab)
     == "Beat 1 falls on Gus. The chalk shows where the rest fall. Tap whoever was out 2nd."
+}
+
+test "the chalk goes all the way round a ring of eight" {
+  tab = open_tab("/?level=seniors&week=7")
+  expect read_chalk(tab) == "4 11 | 5 12 | 6 | 7 |  | 1 8 | 2 9 | 3 10"
 }
 
 test "choosing a start chalks the first count, with the chosen length marked" {

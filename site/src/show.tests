@@ -50,6 +50,13 @@ test "a wrong row is acted out as far as its first mistake" {
   expect read_row(tab, 1) == "3rd 1st 2nd Won 4th Pip 4"
 }
 
+test "a row whose first count is wrong gets only that count" {
+  tab = open_tab("/")
+  fill(tab, "Monday", "Ben 2nd, Gus 3rd, Ivy 4th, Start Ben, Beats 3")
+  tab.click("Act it out")
+  expect watch(tab) == "Out Ben goes Fay you! Gus"
+}
+
 test "the show stops for good when it's interrupted" {
   tab = open_tab("/")
   solve_monday(tab)

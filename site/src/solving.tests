@@ -57,6 +57,8 @@ test "what's on the screen leaves one answer a day, which Pip wins and the page 
   }
 
   expect tab.is_visible("Caught out!")
+  tab.reload()
+  expect tab.count(css(".day .right")) == games
 }
 
 // Reads the numbers in a style such as "translate: 156px -90px;".
