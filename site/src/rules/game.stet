@@ -56,7 +56,11 @@ pub proof fn some_start_gives(children: RingSize, beats: Beats, turn: Turn, seat
   prove turned[turn] == seat_along(children, order[turn], start)
 }
 
-pub fn Game.winner(self) -> Seat { @order[@children - 1] }
+pub fn Game.winner(self) -> Seat {
+  claim @order.last() == result
+
+  @order[@children - 1]
+}
 
 // A child's turn is the number of children who go out before them.
 pub fn Game.turn_of(self, seat: Seat) -> Turn { @order.find(seat) else @order.size }

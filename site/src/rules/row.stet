@@ -56,7 +56,11 @@ pub proof fn prints_enough(day: Day, row: Row, guess: Game) {
 
 pub fn Row.turn_of(self, seat: Seat) -> Turn? { @exits.find(seat) }
 
-pub fn Row.is_printed(self, seat: Seat) -> Bool { @printed.has(seat) }
+pub fn Row.is_printed(self, seat: Seat) -> Bool {
+  claim result == any exit in @printed { exit == seat }
+
+  @printed.has(seat)
+}
 
 pub fn Row.can_write(self, seat: Seat, turn: Turn) -> Bool {
   not @is_printed(seat) and @printed[turn] is none
