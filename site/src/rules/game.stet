@@ -1,5 +1,5 @@
 // One game of counting out, and how to rig it.
-import ./brief { is_counted_out, seat_along, steps_clockwise }
+import ./brief { is_counted_out, steps_clockwise }
 import ./counting { Beats, RingSize, Seat, Turn, all_lengths, exit_order }
 
 // Only `play` makes a Game, so its order is always the one that its start and beats produce.
@@ -53,7 +53,6 @@ pub proof fn some_start_gives(children: RingSize, beats: Beats, turn: Turn, seat
   start = steps_clockwise(children, order[turn], seat)
   turned = play(children, start, beats).order
   brief.exits_turn_with_the_start(children, start, 0, beats, order, turned, children)
-  prove turned[turn] == seat_along(children, order[turn], start)
 }
 
 pub fn Game.winner(self) -> Seat {

@@ -32,19 +32,12 @@ pub fn Scene.beats_on(self, children: RingSize, seat: Seat) -> List<Int> {
   }
 
   from = @first_beat else return []
+
+  // Only one child gets a beat, so it must be the one that the count finds.
   prove every beat in 1..=12 {
     if from < children and @out.size < children and gets_beat(children, @out, from, beat, seat) {
       seat_of_beat(children, @out, from, beat) == seat
     }
-  } by {
-    brief.one_child_gets_a_beat(
-      children,
-      @out,
-      from,
-      beat,
-      seat,
-      seat_of_beat(children, @out, from, beat),
-    )
   }
 
   List

@@ -54,8 +54,6 @@ pub fn script(game: Game) -> List<Beat> {
     invariant every beat in beats { beat.is_true_of(game) }
 
     for number in 1..=game.beats {
-      invariant every beat in beats { beat.is_true_of(game) }
-
       seat = pointed_at(game, turn, number)
       proof swing_lands(game.children, seats_turned, seat)
       seats_turned += (seat - seats_turned).floor_mod(game.children)

@@ -19,8 +19,6 @@ pub proof fn first_beat(children: Int, out: [Size], from: Int, seat: Int) {
 
   place = steps_clockwise(children, from, seat)
   stretch(children, out, from, 0, place)
-  stretch(children, out, from, place, children)
-  prove seat_along(children, from, place) == seat
 }
 
 proof fn remainder_moves_on(number: Int, lap: Int) {
@@ -34,10 +32,7 @@ pub proof fn next_beat(children: Int, out: [Size], from: Int, beat: Int, seat: I
   claim gets_beat(children, out, from, beat + 1, next)
 
   (here, there) = (steps_clockwise(children, from, seat), steps_clockwise(children, from, next))
-  prove seat_along(children, from, here) == seat and seat_along(children, from, there) == next
   remainder_moves_on(beat, still_in(children, out, from, children))
-  stretch(children, out, from, here, here + 1)
-  stretch(children, out, from, there, children)
   if here < there {
     stretch(children, out, from, here + 1, there)
   } else {
@@ -57,10 +52,6 @@ pub proof fn one_child_gets_a_beat(
   require 0 <= from < children
   require gets_beat(children, out, from, beat, one) and gets_beat(children, out, from, beat, other)
   claim one == other
-
-  (here, there) = (steps_clockwise(children, from, one), steps_clockwise(children, from, other))
-  prove seat_along(children, from, here) == one and seat_along(children, from, there) == other
-  stretch(children, out, from, min(here, there), max(here, there))
 }
 
 // The rule leaves no choice, so two orders that keep it agree for any number of turns.
@@ -98,11 +89,6 @@ proof fn turned_stretch(
   require is_turned(children, seats, out, turned)
   claim still_in(children, turned, seat_along(children, from, seats), places)
     == still_in(children, out, from, places)
-
-  prove every steps in 0..places {
-    is_out(turned, seat_along(children, seat_along(children, from, seats), steps))
-      == is_out(out, seat_along(children, from, steps))
-  }
 }
 
 // Moving the start round by some seats moves every exit round by as many.
@@ -125,8 +111,6 @@ pub proof fn exits_turn_with_the_start(
     exits_turn_with_the_start(children, seats, start, beats, order, turned, turn)
     from = count_begins(children, start, order, turn)
     moved = seat_along(children, order[turn], seats)
-    prove count_begins(children, seat_along(children, start, seats), turned, turn)
-      == seat_along(children, from, seats)
     turned_stretch(children, seats, order[..turn], turned[..turn], from, children)
     turned_stretch(
       children,

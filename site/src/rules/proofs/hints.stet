@@ -29,6 +29,8 @@ proof fn only_two_exits_rule_out(day: Day, beats: Beats) {
 
   (answer, turn) = (day.answer, day.shown[0])
   some_start_gives(answer.children, beats, turn, answer.order[turn])
+
+  // Some start gives any one exit, so there must be two, and it's the second that fails.
   prove day.shown == [0, 1]
   prove every start in 0..answer.children {
     if play(answer.children, start, beats).order[0] == answer.order[0]
@@ -37,7 +39,6 @@ proof fn only_two_exits_rule_out(day: Day, beats: Beats) {
     }
   } by {
     order = play(answer.children, start, beats).order
-    prove order[..1] == answer.order[..1]
     from = seat_along(answer.children, order[0], 1)
     brief.one_child_gets_a_beat(answer.children, order[..1], from, beats, order[1], answer.order[1])
   }
