@@ -9,6 +9,9 @@ A playground logic puzzle. Children in a ring count along a rhyme, and whoever g
 
 It's written in Stet, whose pages are experimental. It has only been tried in Chromium.
 
+## Open question
+The brief says that gossip "separates every allowed start and length". Must it do so alone? Here it does so together with the printed exits (rule 4). The other reading would add gossip to weeks that people may have saved or shared.
+
 ## Playing
 - Pick a day in the table, read its gossip, and cross off the lengths that it rules out.
 - Fill in the row's cells, or tap the children in the ring as they go out. The numbers chalked in front of a child are the beats that would land on them.
@@ -21,35 +24,42 @@ It's written in Stet, whose pages are experimental. It has only been tried in Ch
 2. A row is solved only if it's exactly the order that its start and length produce, and fits the clues.
 3. Pip wins every game.
 4. All gossip is true. It's added until, together with the printed exits, it separates the answer from every other allowed start and length, including those that Pip would also win. Pip's crown isn't counted as a clue for this, so it's only ever extra help.
+5. The table prints the winner and the exits that the clues rely on, and no others. Changing one entry leaves the rest of the row alone, except that nobody goes out twice, and a length is never both chosen and crossed off.
+6. The hand points at the child who has the beat.
+7. A hint is right, and so is its reason. If a day's gossip mentions the day before, its hints wait until that row is solved.
+8. A link or saved work goes on opening the same puzzle.
 
 ## What's proved
-These hold for every puzzle, in calls that return. The claims are in site/src/rules.
+These hold for every puzzle, in calls that return. The claims are in site/src/rules. Rule 1 is written out in brief.stet, which shares no code with the count, and the count, the marking, the hand and the chalk are each held to it.
 
-| What | Where |
-|-|-|
-| Finding the next child passes over those who are out, and nobody else. Each child goes out once, on the last beat of a count. | counting.stet |
-| Pip wins every game. The start is found by trying each one, so this is checked as each game is made. | game.stet, puzzle.stet |
-| Every scrap of gossip is true, and no other start and length fits a day's clues. | day.stet |
-| The whole table has one solution, even though gossip may refer to the day before. | puzzle.stet |
-| A row is marked as solved exactly when it's the answer, and then it's the order that its own start and length produce. | verdict.stet |
-| A row never loses a printed exit, or has a child going out twice. | row.stet |
-| The child who's chosen for the hand to point at is never out, and on the last beat is the one who goes next. | script.stet |
-| The hint that's chosen never contradicts the answer. | hints.stet |
+| What's proved | Where | Where the proof stops, and tests take over |
+|-|-|-|
+| A game's order is the one that rule 1 gives for its start and length, and no other order keeps that rule. | counting.stet, game.stet | |
+| Pip wins every game, and every rhyme has a start that lets Pip win. | game.stet, puzzle.stet | Choosing the ring, and how many days a week has. |
+| Every scrap of gossip is true, and no other start and length fits a day's clues. The whole table has one solution, even though gossip may refer to the day before. | day.stet, puzzle.stet | "True" is whatever `Scrap.is_true` says. That a sentence means the same is tested. |
+| A new row prints the winner and the day's shown exits, and nothing else. With the gossip, that's enough to find the answer without the crown. | row.stet, setter.stet | Drawing the table and the gossip. |
+| A row never loses a printed exit, has a child going out twice, or has a length both chosen and crossed off. Writing, rubbing out, choosing and crossing off change no more than rule 5 allows. | row.stet | Which row and entry a click changes. |
+| A row is marked as solved exactly when it's the answer, and then it's the order that its own start and length produce. A full row that's miscounted is marked at its first wrong exit. | verdict.stet | The captions, and stopping the show there. |
+| The show's script has every beat once and in order, on the child who has it. Its hand turns to that child's seat, and never back. | script.stet | Playing the script, and turning seats into angles. |
+| Given who's out and where a count begins, a child's chalk is just the beats up to 12 that land on them. | scene.stet | Working those two out from a row with gaps. |
+| There's a hint until a row is solved, and it never contradicts the answer. A scrap or a pair of exits that it cites does rule its lengths out, a start that it calls forced is forced, and a length that it calls the last one left is so. Taking it does what it says, and spoils nothing that was right. | hints.stet, day.stet | Putting it into words, waiting for the day before, and that the hints come to an end. |
+| A saved row comes back whole. Whatever was saved, the row has its printed exits, and names nobody outside the ring. | saved_row.stet | The JSON, the browser's storage, and which puzzle a save belongs to. |
+
+A count always ends, and neither it nor the rigging can panic, short of running out of stack. Other code's indexes and `require` lines are checked at run time wherever they aren't proved, and so is that a ring has five to eight children, one of them Pip.
 
 ## What's only tested
-- That the count moves on one child to a beat, and resumes in the right place. The claims share those two functions with the code, so every ring, start and length is compared with a separate model, a queue.
-- That every rhyme has a start that lets Pip win. All the cases are tried.
-- That each kind of gossip means what its sentence says, and that the table prints the exits that the clues rely on.
-- That hints are applied and worded rightly, and that following them solves the row.
-- That a day has at least one scrap, and in the first year's weeks no more than seven.
-- All that the page draws and does: the table, the chalk, the order of the hand's beats, undo, saving, two tabs at once, the address, and the fit on a phone.
+- **That no week changes.** All 9,999 weeks of each level are compared with a hash of how they were published. In each, no child stands twice in the ring, and a day has one to seven scraps. That test runs natively, and page tests open only a few weeks. Work that the first release saved still opens.
+- **That the sentences are true.** words/reader.tests is a player who goes by names and sentences alone, and shares no code with the page. For the first 52 weeks of each level, it holds each scrap's sentence against every start and length, and checks each hint from a blank row.
+- **That the screen is enough.** The same player solves a week of each level from what the page shows, and follows the hand through a game in each size of ring.
+- That following the hints solves a row, whatever was written in it, and that the chalk is right whichever of a game's exits are filled in.
+- All else that the page draws and does: the cells, the captions, taps, undo, saving, two tabs at once, the address, and the fit on a phone.
 
 The sound runs without error in a test, but nobody has listened to it. The page hasn't been tried with a screen reader.
 
 ## The code
-In site/src, rules/ has the puzzle, words/ has its sentences, state/ has the vars and views/ draws them. The page tests are beside app.stet.
+In site/src, rules/ has the puzzle, rules/proofs/ has its longer lemmas, words/ has its sentences, state/ has the vars and views/ draws them. The page tests are beside app.stet.
 
-Saved work and shared links name a puzzle by its level and week. So a change to how setter.stet or rumors.stet draws random numbers changes the puzzle that they open.
+Saved work and shared links name a puzzle by its level and week. So a change to how setter.stet or rumors.stet draws random numbers would change the puzzle that they open, and rules/published.tests then fails.
 
 The page uses Stet's look, data table, undo, dialog, tooltips, shortcuts and icons. It leaves these parts:
 - **The data table's grid and its stock rows and headers.** They edit and sort a record's fields, but here the columns are children who change each week, and the rows have to stay in order. Each cell is the browser's own select, which suits a phone, and is also why menus and combobox aren't used.
