@@ -1,6 +1,7 @@
 // These move the focus as a person does, through each control on the way.
 import test_tabs { BrowserTab, css, open_tab, role }
 import ./playing { fill, read_row, solve_monday }
+import ./words/reader { days }
 
 with test_tabs
 
@@ -21,4 +22,24 @@ test "going back from Tuesday's cell to the eraser rubs out Tuesday" {
   tab.press("enter")
   expect read_row(tab, 1) == "2nd 1st 3rd Won 4th Pip 4"
   expect read_row(tab, 2) == "2nd ? 1st Won ? ? ?"
+}
+
+test "whichever day is chosen, Tab reaches all that works on it, and never turns to another" {
+  set_time_limit(120s)
+  day = days[each(0..5)]
+  tab = open_tab("/?level=seniors&week=7")
+  walk_to(tab, day)
+  tab.press("enter")
+  columns = tab.texts(css("thead th")).filter(column => tab.is_visible("{column} on {day}"))
+  expect columns.size == 8
+
+  always(
+    () => tab.is_visible("{day}’s gossip"),
+    () => {
+      for column in columns { walk_to(tab, "{column} on {day}") }
+      for control in ["Cross off 3", "Hint", "1st count"] { walk_to(tab, control) }
+      walk_to(tab, css(".player.smallest"))
+      walk_to(tab, "How to play", key: "shift+tab")
+    },
+  )
 }
