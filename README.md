@@ -17,6 +17,7 @@ The brief says that gossip "separates every allowed start and length". Must it d
 - Fill in the row's cells, or tap the children in the ring as they go out. The numbers chalked in front of a child are the beats that would land on them.
 - A pointing hand acts out any row that's filled in. If the row is miscounted, the hand stops where they disagree.
 - **Hint** takes one step and gives its reason, or takes back a mistake. Ctrl+Z undoes, and Ctrl+Shift+Z redoes.
+- With a keyboard, press Enter on a day to pick it. Tab visits that day's cells, and skips the others.
 - There are three levels, of five, six and eight children, and each numbered week is another puzzle. The address names the puzzle, so you can send it to a friend. Your work is kept in the browser.
 
 ## The rules that it keeps

@@ -24,6 +24,12 @@ test "the gossip follows the row that's being worked on" {
   expect tab.texts(css(".teller")) == ["Pip", "Mei, watching", "Gus", "Cal, watching"]
 }
 
+test "going to a cell turns to its day, before anything is picked" {
+  tab = open_tab("/")
+  tab.click("Start on Tuesday")
+  expect tab.is_visible("Tuesday’s gossip")
+}
+
 test "a position that's given to a second child is taken from the first" {
   tab = open_tab("/")
   fill(tab, "Monday", "Ben 2nd, Gus 2nd, Ivy 4th")

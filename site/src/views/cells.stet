@@ -47,7 +47,8 @@ pub view BeatsCell(day: Size, label: Str) {
   </Blank>
 }
 
-// A cell for the player to fill in. Its options' values are numbers.
+// A cell for the player to fill in. Its options' values are numbers. Going to it turns to its day,
+// so Tab skips the other days' cells on its way to the gossip and the ring.
 view Blank(day: Size, label: Str, written: Size?, children: view(), on.pick: Size?) {
   live text = written.map(n => "{n}") else ""
 
@@ -60,7 +61,9 @@ view Blank(day: Size, label: Str, written: Size?, children: view(), on.pick: Siz
     aria-label={label}
     class.solved={sheet.verdicts[day] is :solved}
     class.blank={written is none}
+    tabindex={if day == sheet.today { 0 } else { -1 }}
     value={@text}
+    on.focus={sheet.turn_to(day)}
     on.change={pick(value)}
   >
     <option value="">"?"</option>

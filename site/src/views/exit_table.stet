@@ -35,7 +35,7 @@ fn heading(field: Str, label: Str) -> data_table.Column {
 }
 
 view GameRow(day: Size) {
-  <tr class.today={day == sheet.today} on.focusin={sheet.turn_to(day)}>
+  <tr class.today={day == sheet.today}>
     <th scope="row"><DayButton day={day}/></th>
     for seat in 0..sheet.puzzle.size {
       <td><ExitCell day={day} seat={seat}/></td>
