@@ -1,5 +1,5 @@
 // Keys change a closed select at each option that they pass.
-import test_tabs { css, open_tab }
+import test_tabs { BrowserTab, css, open_tab }
 import ./playing { fill, read_row }
 
 with test_tabs
@@ -17,4 +17,32 @@ test "typing 12 leaves 10 crossed off" {
   for key in ["1", "2"] { tab.press_in("Beats on Monday", key) }
   expect tab.value("Beats on Monday") == "12"
   expect tab.texts(css(".length[aria-pressed=true]")) == ["10"]
+}
+
+fn open_half_done(browser: Str) -> BrowserTab {
+  tab = open_tab("/", browser: browser)
+  fill(tab, "Monday", "Ben 2nd, Gus 3rd, Beats 5")
+  for beats in [3, 4, 6, 8] { tab.click("Cross off {beats}") }
+  tab
+}
+
+fn read_work(tab: BrowserTab) -> (Text, List<Text>) {
+  (read_row(tab, 1), tab.texts(css(".length[aria-pressed=true]")))
+}
+
+test "wherever the keys stop in a cell, the row is as if that option was picked at once" {
+  set_time_limit(120s)
+  cell = "{each("Ben", "Gus", "Ivy", "Start", "Beats")} on Monday"
+  options = "[aria-label='{cell}'] option"
+  (keyed, direct) = (open_half_done("keyed"), open_half_done("direct"))
+  half_done = direct.stored(:local, "tables")
+  for key in ["down", "up", "down"] {
+    for _ in 1..keyed.count(css(options)) {
+      keyed.press_in(cell, key)
+      direct.type(cell, keyed.texts(css("{options}[value='{keyed.value(cell)}']"))[0])
+      expect read_work(keyed) == read_work(direct)
+      expect keyed.stored(:local, "tables") == direct.stored(:local, "tables")
+      direct.store(:local, "tables", half_done)
+    }
+  }
 }
