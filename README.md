@@ -25,7 +25,7 @@ The brief says that gossip "separates every allowed start and length". Must it d
 2. A row is solved only if it's exactly the order that its start and length produce, and fits the clues.
 3. Pip wins every game.
 4. All gossip is true. It's added until, together with the printed exits, it separates the answer from every other allowed start and length, including those that Pip would also win. Pip's crown isn't counted as a clue for this, so it's only ever extra help.
-5. The table prints the winner and the exits that the clues rely on, and no others. Changing one entry leaves the rest of the row alone, except that nobody goes out twice, and a length is never both chosen and crossed off.
+5. The table prints the winner and the exits that the clues rely on, and no others. Changing one entry leaves the rest of the row alone, except that nobody goes out twice, and a length is never both chosen and crossed off. An option that the keys only pass over changes nothing.
 6. The hand points at the child who has the beat.
 7. A hint is right, and so is its reason. If a day's gossip mentions the day before, its hints wait until that row is solved.
 8. A link or saved work goes on opening the same puzzle.

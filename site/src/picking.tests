@@ -46,3 +46,28 @@ test "wherever the keys stop in a cell, the row is as if that option was picked 
     }
   }
 }
+
+test "a child who was pushed out stays out, once the cell is left or clicked again" {
+  tab = open_tab("/")
+  fill(tab, "Monday", "Ben 2nd")
+  tab.press_in("Gus on Monday", "down")
+  if each(true, false) { tab.press("tab") } else { tab.click("Gus on Monday") }
+  fill(tab, "Monday", "Gus 3rd")
+  expect read_row(tab, 1) == "? 1st 3rd Won ? ? ?"
+}
+
+test "a second pick keeps what another tab has written since the first" {
+  tab = open_tab("/")
+  tab.press_in("Gus on Monday", "down")
+  tab.store(:local, "tables", `{"infants 1":[{"exits":[1,2],"beats":6}]}`)
+  tab.press("down")
+  expect read_row(tab, 1) == "? 1st 3rd Won ? ? 6"
+}
+
+test "a second pick keeps a cross that was made while the cell kept the focus" {
+  tab = open_tab("/")
+  tab.press_in("Gus on Monday", "down")
+  tab.fire_event("Cross off 9", "click")
+  tab.press("down")
+  expect read_work(tab) == ("? 1st 3rd Won ? ? ?", ["9"])
+}

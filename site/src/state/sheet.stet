@@ -25,6 +25,12 @@ var turn: Turn = 0
 // The reason for the latest hint, which lasts until the row changes or is left.
 pub var advice: Text? = none
 
+// A pick in one of these cells can rub out another child's exit, or a cross.
+type Cell = exit(Seat) | beats
+
+// The cell that the player is picking in, and the row as it was before they began.
+var picking: (Cell, Row)? = none
+
 var history = undo.History<List<Row>>.new()
 
 pub live can_undo = @history.can_undo()
@@ -87,6 +93,7 @@ pub fn look_at(chosen: Turn) {
 }
 
 fn look_afresh() {
+  finish_picking()
   @advice = none
   look_at(if @verdict is :solved { @last_turn } else { opening_turn(@puzzle.size, @row) })
 }
@@ -98,9 +105,7 @@ pub fn act_out() {
   show.start(game, @turn)
 }
 
-pub fn set_exit(seat: Seat, exit: Turn?) {
-  change(it => if exit is some(chosen) { it.write(seat, chosen) } else { it.rub_out(seat) })
-}
+pub fn set_exit(seat: Seat, exit: Turn) { change(it => it.write(seat, exit)) }
 
 // The ring goes back to the first count, which is the one that a start decides.
 pub fn set_start(seat: Seat?) {
@@ -108,7 +113,24 @@ pub fn set_start(seat: Seat?) {
   change(it => it.start = seat)
 }
 
-pub fn set_beats(beats: Beats?) { change(it => it.choose_beats(beats)) }
+pub fn pick_exit(seat: Seat, exit: Turn?) {
+  pick(:exit(seat), it => if exit is some(at) { it.write(seat, at) } else { it.rub_out(seat) })
+}
+
+pub fn pick_beats(beats: Beats?) { pick(:beats, it => it.choose_beats(beats)) }
+
+// Keys pick each option that they pass, so a pick replaces the one before it in the same cell.
+fn pick(cell: Cell, make_change: fn(edit Row)) {
+  before = if @picking is some((latest, was)) and latest == cell { copy was } else { copy @row }
+  change(it => {
+    it = before
+    make_change(edit it)
+  })
+
+  @picking = (cell, before)
+}
+
+pub fn finish_picking() { @picking = none }
 
 pub fn toggle_cross(beats: Beats) { change(it => it.toggle_cross(beats)) }
 
@@ -131,6 +153,7 @@ pub fn take_hint() {
 }
 
 fn change(make_change: fn(edit Row)) {
+  finish_picking()
   @advice = none
   show.stop()
   was_solved = @verdict is :solved

@@ -17,7 +17,7 @@ pub view ExitCell(day: Size, seat: Seat) {
       day={day}
       label="{sheet.puzzle.name(seat)} on {weekday(day)}"
       written={@turn}
-      on.pick={sheet.set_exit(seat, value)}
+      on.pick={sheet.pick_exit(seat, value)}
     >
       for turn in 0..sheet.puzzle.size if @row.printed[turn] is none {
         <option value="{turn}">{ordinal(turn)}</option>
@@ -39,7 +39,7 @@ pub view BeatsCell(day: Size, label: Str) {
     day={day}
     label={label}
     written={sheet.rows[day].beats}
-    on.pick={sheet.set_beats(if value is some(number) { Beats.of(number) } else { none })}
+    on.pick={sheet.pick_beats(if value is some(number) { Beats.of(number) } else { none })}
   >
     for beats in all_lengths {
       <option value="{beats}">"{beats}"</option>
@@ -65,6 +65,8 @@ view Blank(day: Size, label: Str, written: Size?, children: view(), on.pick: Siz
     value={@text}
     on.focus={sheet.turn_to(day)}
     on.change={pick(value)}
+    on.pointerdown={sheet.finish_picking()}
+    on.blur={sheet.finish_picking()}
   >
     <option value="">"?"</option>
     children()
