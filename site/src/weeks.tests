@@ -49,6 +49,16 @@ test "a solved row leads on to one that isn't, and the last to next week" {
   expect read_row(tab, 1).ends_with("? ?")
 }
 
+test "the hint that solves the week gives its reason" {
+  tab = open_tab("/")
+  solve_monday(tab)
+  solve_tuesday(tab)
+  fill(tab, "Wednesday", "Ben 1st, Ivy 2nd, Fay 4th, Beats 8")
+  tab.click("Hint")
+  expect tab.is_visible("Caught out!")
+  expect tab.texts(css(".advice")) == ["To send Gus out 3rd, 8 beats have to start on Pip."]
+}
+
 test "a whole week of the hardest level can be played on the ring" {
   set_time_limit(120s)
   puzzle = set_puzzle(:seniors, 3)
