@@ -1,6 +1,10 @@
 import test_tabs { css, open_tab }
 import ./playing { fill, read_row, solve_monday, solve_tuesday, solve_wednesday, tap }
+import ./rules/hints { next_hint }
+import ./rules/levels { Level }
+import ./rules/row { Row }
 import ./rules/setter { set_puzzle }
+import ./words/advice { explain }
 import ./words/names { weekday }
 
 with test_tabs
@@ -57,6 +61,24 @@ test "the hint that solves the week gives its reason" {
   tab.click("Hint")
   expect tab.is_visible("Caught out!")
   expect tab.texts(css(".advice")) == ["To send Gus out 3rd, 8 beats have to start on Pip."]
+}
+
+test "the page gives the reason for every hint, from a blank week to a solved one" {
+  set_time_limit(120s)
+  level = each(Level.infants, Level.juniors, Level.seniors)
+  puzzle = set_puzzle(level, 3)
+  tab = open_tab("/?level={level.name}&week=3")
+  for today, day in puzzle.days {
+    tab.click(weekday(today))
+    var row = Row(day)
+    while next_hint(day, row) is some(hint) {
+      tab.click("Hint")
+      expect tab.texts(css(".advice")) == [explain(hint, puzzle, today)]
+      hint.apply(edit row)
+    }
+  }
+
+  expect tab.is_visible("Caught out!")
 }
 
 test "a whole week of the hardest level can be played on the ring" {
