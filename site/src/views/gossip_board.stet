@@ -18,11 +18,15 @@ pub view GossipBoard() {
         <Icon name={icons.lightbulb}/>
         "Hint"
       </button>
-      <div role="status">
-        if sheet.advice is some(advice) { <p class="advice">{advice}</p> }
-      </div>
+      <Advice/>
     </div>
   </section>
+}
+
+pub view Advice() {
+  <div role="status">
+    if sheet.advice is some(advice) { <p class="advice">{advice}</p> }
+  </div>
 }
 
 view ScrapOfPaper(index: Size) {

@@ -4,6 +4,7 @@ import ../state/sheet
 import ../words/names { weekday }
 import ../words/rhymes { rhyme }
 import ./figures { Portrait }
+import ./gossip_board { Advice }
 
 const excuses: List<Text> = [
   "It isn’t cheating. It’s arithmetic.",
@@ -14,6 +15,7 @@ const excuses: List<Text> = [
 ]
 
 pub view Report() {
+  if sheet.advice is not none { <Advice/> }
   <section class="report">
     <header>
       <h2>"Pip’s rhymes"</h2>
