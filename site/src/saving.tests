@@ -45,6 +45,15 @@ test "the puzzle can be played when storage is damaged or full" {
   expect read_row(tab, 1) == "2nd 1st 3rd Won 4th Pip 4"
 }
 
+test "a save that can't be read is set aside, and not written over" {
+  tab = open_tab("/")
+  damaged = `{"infants 1":[{"beats":4}],"infants 2":[{"beats":13}]}`
+  tab.store(:local, "tables", damaged)
+  tab.reload()
+  fill(tab, "Monday", "Beats 6")
+  expect tab.stored(:local, "tables.unread") == damaged
+}
+
 // The first release saved this text, and players' browsers may still hold it.
 test "work that an earlier version saved opens in the same puzzle" {
   tab = open_tab("/")
