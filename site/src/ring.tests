@@ -1,4 +1,4 @@
-import test_tabs { BrowserTab, css, open_tab }
+import test_tabs { BrowserTab, css, open_tab, role }
 import ./playing { fill, read_caption, read_row, solve_monday, tap }
 
 with test_tabs
@@ -19,6 +19,11 @@ test "the ring opens at the count after the printed exit" {
   expect read_chalk(tab) == "4 8 12 |  | 1 5 9 | 2 6 10 | 3 7 11"
   expect read_caption(tab)
     == "Beat 1 falls on Gus. The chalk shows where the rest fall. Tap whoever was out 2nd."
+}
+
+test "a screen reader is told whose chalk is whose" {
+  tab = open_tab("/")
+  expect tab.count(role(:img, "Beats on Ben: 4, 8, 12")) == 1
 }
 
 test "the chalk goes all the way round a ring of eight" {
