@@ -1,5 +1,6 @@
 import test_tabs { BrowserTab, css, open_tab, role }
 import ./playing { fill, read_caption, read_row, solve_monday, tap }
+import ./words/reader
 
 with test_tabs
 
@@ -24,6 +25,22 @@ test "the ring opens at the count after the printed exit" {
 test "a screen reader is told whose chalk is whose" {
   tab = open_tab("/")
   expect tab.count(role(:img, "Beats on Ben: 4, 8, 12")) == 1
+}
+
+test "at every count, all the chalk that's drawn is read out with its child's name" {
+  set_time_limit(120s)
+  tab = open_tab("/?level={each("infants", "juniors", "seniors")}&week=7")
+  while tab.is_enabled("Hint") { tab.click("Hint") }
+  names = tab.texts(css(".player .name"))
+  for gone, place in reader.places[..names.size - 1] {
+    tab.click("{place} count")
+    expect tab.count(css(".ring [role=img]")) == names.size - gone
+    for seat, name in names {
+      drawn = tab.texts(css(".beats[data-seat='{seat}'] text"))
+      if drawn.is_empty() { continue }
+      expect tab.count(role(:img, "Beats on {name}: {drawn.join(", ")}")) == 1
+    }
+  }
 }
 
 test "the chalk goes all the way round a ring of eight" {
