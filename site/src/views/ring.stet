@@ -98,7 +98,14 @@ view ChalkedBeats(seat: Seat) {
   live beats = sheet.scene.beats_on(sheet.puzzle.size, seat)
   live at = place(seat, chalk_radius)
 
-  <g class="beats" data-seat={seat} transform="translate({@at.0} {@at.1})">
+  if @beats.is_empty() { return }
+  <g
+    class="beats"
+    data-seat={seat}
+    transform="translate({@at.0} {@at.1})"
+    role="img"
+    aria-label="Beats on {sheet.puzzle.name(seat)}: {@beats.map(beat => "{beat}").join(", ")}"
+  >
     across = if @beats.size > 4 { 3 } else { 2 }
     rows = @beats.size.ceil_div(across)
     for i, beat in @beats key i {
