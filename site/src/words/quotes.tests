@@ -86,3 +86,16 @@ test "a sentence is true of just the games that its scrap is" {
     }
   }
 }
+
+// No claim covers `mentions_yesterday`, which decides whether a day's hints have to wait.
+test "a day leans on the one before just when a sentence names it" {
+  set_time_limit(120s)
+  level = each(Level.infants, Level.juniors, Level.seniors)
+  for week in 1..=52 {
+    puzzle = set_puzzle(level, week)
+    for today, day in puzzle.days {
+      said = List.filled_by(day.gossip.size, index => quote(puzzle, today, index).text).join(" ")
+      expect day.mentions_yesterday() == (today > 0 and said.contains(reader.days[today - 1]))
+    }
+  }
+}
