@@ -100,6 +100,22 @@ test "a hint doesn't lean on a day that hasn't been solved" {
   expect tab.count(css(".length[aria-pressed=true]")) == 0
 }
 
+test "a hint doesn't lean on a day that's filled in wrongly" {
+  tab = open_tab("/")
+  fill(tab, "Monday", "Gus 2nd, Ivy 3rd, Ben 4th, Start Gus, Beats {each(4, 5)}")
+  tab.click("Tuesday")
+  tab.click("Hint")
+  expect tab.texts(css(".advice")) == ["This gossip mentions Monday, so solve that row first."]
+}
+
+test "a hint about the start shows the first count" {
+  tab = open_tab("/")
+  fill(tab, "Monday", "Beats 4")
+  tab.click("Hint")
+  expect tab.texts(css(".advice")) == ["To send Fay out 1st, 4 beats have to start on Pip."]
+  expect tab.texts(css(".turn[aria-pressed=true] small")) == ["1st out"]
+}
+
 test "a hint waits for the day before only, and only if the gossip mentions it" {
   tab = open_tab("/?level=seniors&week=7")
   tab.click("Thursday")

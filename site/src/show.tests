@@ -50,6 +50,19 @@ test "a wrong row is acted out as far as its first mistake" {
   expect read_row(tab, 1) == "3rd 1st 2nd Won 4th Pip 4"
 }
 
+test "a row that counts out properly is acted out in full, even if it breaks the gossip" {
+  tab = open_tab("/")
+  fill(tab, "Monday", "Gus 2nd, Ivy 3rd, Ben 4th, Start Gus, Beats 5")
+  tab.click("Act it out")
+  expect watch(tab)
+    == [
+      "Ickle, Gus ockle, Pip off Ivy you Ben toddle! Fay",
+      "Ickle, Gus ockle, Pip off Ivy you Ben toddle! Gus",
+      "Ickle, Pip ockle, Ivy off Ben you Pip toddle! Ivy",
+      "Ickle, Ben ockle, Pip off Ben you Pip toddle! Ben",
+    ].join(" ")
+}
+
 test "a row whose first count is wrong gets only that count" {
   tab = open_tab("/")
   fill(tab, "Monday", "Ben 2nd, Gus 3rd, Ivy 4th, Start Ben, Beats 3")
