@@ -9,8 +9,10 @@ A playground logic puzzle. Children in a ring count along a rhyme, and whoever g
 
 It's written in Stet, whose pages are experimental. It has only been tried in Chromium.
 
-## Open question
-The brief says that gossip "separates every allowed start and length". Must it do so alone? Here it does so together with the printed exits (rule 4). The other reading would add gossip to weeks that people may have saved or shared.
+## Open questions
+1. The brief says that gossip "separates every allowed start and length". **Must it do so alone?** Here it does so together with the printed exits (rule 4). Alone, it's enough on only 7% of days, and can leave 35 games. The other reading would keep every answer and all saved work, but add gossip to nearly every week, and the printed exits would no longer be needed.
+2. **Should a friend's link move your place?** It does, as any week that you open does. After a link to week 5000, the way back to week 12 is the browser's history or the address. The page could instead let you type a week's number.
+3. **Should saved work outlast a crash, or damage?** A browser that's killed can lose up to its last minute of work. And one unreadable value, which the page itself never writes, blanks every week without a word, though the old text is kept under "tables.unread". Mending either means changing how existing saves are kept or read.
 
 ## Playing
 - Pick a day in the table, read its gossip, and cross off the lengths that it rules out.
@@ -39,7 +41,7 @@ These hold for every puzzle, in calls that return. The claims are in site/src/ru
 | Pip wins every game, and every rhyme has a start that lets Pip win. | game.stet, puzzle.stet | Choosing the ring, and how many days a week has. |
 | Every scrap of gossip is true, and no other start and length fits a day's clues. The whole table has one solution, even though gossip may refer to the day before. | day.stet, puzzle.stet | "True" is whatever `Scrap.is_true` says. That a sentence means the same is tested. |
 | A new row prints the winner and the day's shown exits, and nothing else. With the gossip, that's enough to find the answer without the crown. | row.stet, setter.stet | Drawing the table and the gossip. |
-| A row never loses a printed exit, has a child going out twice, or has a length both chosen and crossed off. Writing, rubbing out, choosing and crossing off change no more than rule 5 allows. | row.stet | Which row and entry a click changes. |
+| A row never loses a printed exit, has a child going out twice, or has a length both chosen and crossed off. Writing, rubbing out, choosing and crossing off change no more than rule 5 allows. | row.stet | Which row and entry a click or a key changes, and that passing over an option leaves no trace. |
 | A row is marked as solved exactly when it's the answer, and then it's the order that its own start and length produce. A full row that's miscounted is marked at its first wrong exit. | verdict.stet | The captions, and stopping the show there. |
 | The show's script has every beat once and in order, on the child who has it. Its hand turns to that child's seat, and never back. | script.stet | Playing the script, and turning seats into angles. |
 | Given who's out and where a count begins, a child's chalk is just the beats up to 12 that land on them. | scene.stet | Working those two out from a row with gaps. |
@@ -49,13 +51,14 @@ These hold for every puzzle, in calls that return. The claims are in site/src/ru
 A count always ends, and neither it nor the rigging can panic, short of running out of stack. Other code's indexes and `require` lines are checked at run time wherever they aren't proved, and so is that a ring has five to eight children, one of them Pip.
 
 ## What's only tested
-- **That no week changes.** All 9,999 weeks of each level are compared with a hash of how they were published. In each, no child stands twice in the ring, and a day has one to seven scraps. That test runs natively, and page tests open only a few weeks. Work that the first release saved still opens.
+- **That no week changes.** All 9,999 weeks of each level are compared with a hash of how they were published. In each, no child stands twice in the ring, and a day has one to seven scraps. The gate runs that test natively, and page tests open only a few weeks, so after a new version of Stet, run `stet test --js site/src/rules/published.tests` too. Work that the first release saved still opens.
 - **That the sentences are true.** words/reader.tests is a player who goes by names and sentences alone, and shares no code with the page. For the first 52 weeks of each level, it holds each scrap's sentence against every start and length, and checks each hint from a blank row.
 - **That the screen is enough.** The same player solves a week of each level from what the page shows, and follows the hand through a game in each size of ring.
 - That following the hints solves a row, whatever was written in it, and that the chalk is right whichever of a game's exits are filled in.
+- **That a keyboard is enough.** Tab reaches each day's cells, crosses, hint and ring without turning to another day, and arrowing to an option is the same as picking it at once.
 - All else that the page draws and does: the cells, the captions, taps, undo, saving, two tabs at once, the address, and the fit on a phone.
 
-The sound runs without error in a test, but nobody has listened to it. The page hasn't been tried with a screen reader.
+The sound runs without error in a test, but nobody has listened to it. The chalk's spoken names are tested, but the page hasn't been tried with a screen reader.
 
 ## The code
 In site/src, rules/ has the puzzle, rules/proofs/ has its longer lemmas, words/ has its sentences, state/ has the vars and views/ draws them. The page tests are beside app.stet.
