@@ -36,8 +36,8 @@ pub fn SavedRow.of(row: Row) -> SavedRow {
 }
 
 // What's saved may have been edited by hand, so it's written into a new row as a player would write
-// it, and whatever doesn't belong there is left out. A value that breaks its type, such as 13 beats,
-// never gets here, since the browser's whole save then counts as unreadable.
+// it, and whatever doesn't belong there is left out. A value that breaks its type, such as 13
+// beats, never gets here, since the browser's whole save then counts as unreadable.
 pub fn SavedRow.restore(self, day: Day) -> Row {
   // Whatever was saved, the row has the day's printed exits, and names nobody outside the ring.
   claim belongs_to(result, day)
