@@ -9,18 +9,14 @@ A playground logic puzzle. Children in a ring count along a rhyme, and whoever g
 
 It's written in Stet, whose pages are experimental. It has only been tried in Chromium.
 
-## Open questions
-1. The brief says that gossip "separates every allowed start and length". **Must it do so alone?** Here it does so together with the printed exits (rule 4). Alone, it's enough on only 7% of days, and can leave 35 games. The other reading would keep every answer and all saved work, but add gossip to nearly every week, and the printed exits would no longer be needed.
-2. **Should a friend's link move your place?** It does, as any week that you open does. After a link to week 5000, the way back to week 12 is the browser's history or the address. The page could instead let you type a week's number.
-3. **Should saved work outlast a crash, or damage?** A browser that's killed can lose up to its last minute of work. And one unreadable value, which the page itself never writes, blanks every week without a word, though the old text is kept under "tables.unread". Mending either means changing how existing saves are kept or read.
-
 ## Playing
 - Pick a day in the table, read its gossip, and cross off the lengths that it rules out.
 - Fill in the row's cells, or tap the children in the ring as they go out. The numbers chalked in front of a child are the beats that would land on them.
 - A pointing hand acts out any row that's filled in. If the row is miscounted, the hand stops where they disagree.
 - **Hint** takes one step and gives its reason, or takes back a mistake. Ctrl+Z undoes, and Ctrl+Shift+Z redoes.
 - With a keyboard, press Enter on a day to pick it. Tab visits that day's cells, and skips the others.
-- There are three levels, of five, six and eight children, and each numbered week is another puzzle. The address names the puzzle, so you can send it to a friend. Your work is kept in the browser.
+- There are three levels, of five, six and eight children, and each numbered week is another puzzle. The address names the puzzle, so you can send it to a friend. A link moves your place, as any week that you open does.
+- Your work is kept in the browser, with two limits. It may not outlast a crash: a browser that's killed can lose up to its last minute of work. Nor does it outlast damage: one unreadable value, which the page itself never writes, blanks every week.
 
 ## The rules that it keeps
 1. A rhyme has 3 to 12 beats, and may start on anyone. Beat 1 falls on the starting child. The count goes clockwise, skips those who are out, and resumes on the child after whoever just left.
