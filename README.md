@@ -16,6 +16,7 @@ It's written in Stet, whose pages are experimental. It has only been tried in Ch
 - **Hint** takes one step and gives its reason, or takes back a mistake. Ctrl+Z undoes, and Ctrl+Shift+Z redoes.
 - With a keyboard, press Enter on a day to pick it. Tab visits that day's cells, and skips the others.
 - There are three levels, of five, six and eight children, and each numbered week is another puzzle. The address names the puzzle, so you can send it to a friend. A link moves your place, as any week that you open does.
+- To go to any week, type its number where the week is shown, and press Enter or leave the field. Escape puts the number back. A week is digits alone, worth 1 to 9999, and spaces around it and leading zeros are fine. Anything else opens nothing, and the page says so until you type again, press Escape in the field or open another week.
 - Your work is kept in the browser, with two limits. It may not outlast a crash: a browser that's killed can lose up to its last minute of work. Nor does it outlast damage: one unreadable value, which the page itself never writes, blanks every week.
 
 ## The rules that it keeps
@@ -26,7 +27,9 @@ It's written in Stet, whose pages are experimental. It has only been tried in Ch
 5. The table prints the winner and the exits that the clues rely on, and no others. Changing one entry leaves the rest of the row alone, except that nobody goes out twice, and a length is never both chosen and crossed off. An option that the keys only pass over changes nothing.
 6. The hand points at the child who has the beat.
 7. A hint is right, and so is its reason. If a day's gossip mentions the day before, its hints wait until that row is solved.
-8. A link or saved work goes on opening the same puzzle.
+8. A link or saved work goes on opening the same puzzle, with the same clues.
+9. Moving between weeks, by any means, never changes the work in any of them. Nor does a key that's pressed in the week's field.
+10. The week shown, the address and the puzzle always agree, except for a number that's still being typed.
 
 ## What's proved
 These hold for every puzzle, in calls that return. The claims are in site/src/rules. Rule 1 is written out in brief.stet, which shares no code with the count, and the count, the marking, the hand and the chalk are each held to it.
@@ -52,6 +55,7 @@ A count always ends, and neither it nor the rigging can panic, short of running 
 - **That the screen is enough.** The same player solves a week of each level from what the page shows, and follows the hand through a game in each size of ring.
 - That following the hints solves a row, whatever was written in it, and that the chalk is right whichever of a game's exits are filled in.
 - **That a keyboard is enough.** Tab reaches each day's cells, crosses, hint and ring without turning to another day, and arrowing to an option is the same as picking it at once.
+- **Rules 9 and 10,** and reading a typed week. Runs of typed numbers, arrows, levels and links are compared with a model after each move.
 - All else that the page draws and does: the cells, the captions, taps, undo, saving, two tabs at once, the address, and the fit on a phone.
 
 The sound runs without error in a test, but nobody has listened to it. The chalk's spoken names are tested, but the page hasn't been tried with a screen reader.

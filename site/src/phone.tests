@@ -1,4 +1,4 @@
-import test_tabs { css, open_tab, wait }
+import test_tabs { css, open_blank_tab, open_tab, wait }
 import ./playing { read_row, solve_monday }
 
 with test_tabs
@@ -26,4 +26,21 @@ test "on a phone, the ring is scrolled into view for the show" {
   wait(1s)
   ring = tab.bounding_box(css(".ring"))
   expect ring.y >= 0.0 and ring.y + ring.height <= 740.0
+}
+
+test "on a phone, a week can be typed, and a refusal fits without moving anything" {
+  tab = open_blank_tab()
+  tab.add_touch_screen()
+  tab.resize(360, 740)
+  tab.visit("/")
+  tab.tap("Week")
+  tab.type("Week", "9999")
+  tab.tap(css("h1"))
+  expect tab.address() == "/?level=infants&week=9999" and not tab.overflows_horizontally("Week")
+  before = tab.bounding_boxes(css("button"))
+  tab.type("Week", "0")
+  tab.tap(css("h1"))
+  refusal = tab.bounding_box(css(".refusal"))
+  expect refusal.x >= 0.0 and refusal.x + refusal.width <= 360.0
+  expect tab.bounding_boxes(css("button")) == before
 }

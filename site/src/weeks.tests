@@ -26,7 +26,7 @@ test "the address opens the same puzzle for a friend" {
   tab.click("Next week")
   expect tab.address() == "/?level=juniors&week=2"
   friend = open_tab(tab.address(), browser: "friend")
-  expect friend.is_visible("Week 2") and friend.screen() == tab.screen()
+  expect friend.value("Week") == "2" and friend.screen() == tab.screen()
 }
 
 test "an address that names no puzzle opens the first" {
@@ -49,7 +49,7 @@ test "a solved row leads on to one that isn't, and the last to next week" {
   expect tab.texts(css(".report dd"))
     == ["Ip, dip, you skip!", "Out goes you!", "Ink, pink, pen and ink, out you slink!"]
   tab.click("On to week 2")
-  expect tab.is_visible("Week 2") and tab.is_disabled("Act it out")
+  expect tab.value("Week") == "2" and tab.is_disabled("Act it out")
   expect read_row(tab, 1).ends_with("? ?")
 }
 

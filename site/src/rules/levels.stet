@@ -1,3 +1,4 @@
+import unicode
 import ./counting { RingSize }
 
 // `trials` is how many games may still be possible once the plain gossip about a day's length and
@@ -10,6 +11,9 @@ pub table Level | label: Str | children: RingSize | trials: Int {
 
 // Each week is a puzzle of its own. The limit keeps its number short enough to show.
 pub type Week = Int where 1 <= it <= 9999
+
+// Reads a week's number as a player types it: digits alone, with any spaces around them.
+pub fn read_week(typed: Str) -> Week? { Week.of(try unicode.trim(typed).parse_digits(10)) }
 
 // Which exits are printed in a day's row, besides the winner.
 pub type Foothold = first_two | first | later
