@@ -1,5 +1,6 @@
-import test_tabs { css, open_tab }
+import test_tabs { css, open_tab, wait }
 import ./playing { solve_monday, solve_tuesday, solve_wednesday }
+import ./words/reader { days }
 
 with test_tabs
 
@@ -19,4 +20,30 @@ test "a solved week still shows the gossip of the day that's picked" {
   tab.click("Tuesday")
   expect tab.texts(css(".teller")) == ["Dot, watching"]
   expect tab.texts(css(".scrap q")) == ["It started on whoever was out 2nd on Monday."]
+}
+
+// Wednesday of Infants week 4600 has the most gossip that a day can, and Seniors the longest table.
+test "solving a week takes no day's gossip away, and leaves the stamp in sight" {
+  set_time_limit(5m)
+  (level, week, games) = each(("infants", 4600, 3), ("juniors", 2, 4), ("seniors", 7, 5))
+  tab = open_tab("/?level={level}&week={week}")
+  tab.resize(1280, 800)
+  var gossip = List<List<Text>>()
+  for day in days[..games] {
+    tab.click(day)
+    scraps = tab.texts(css(".scrap"))
+    expect not scraps.is_empty()
+    while tab.count(css(".day .right")) == gossip.size { tab.click("Hint") }
+    expect tab.texts(css(".scrap")) == scraps
+    gossip.push(scraps)
+  }
+
+  wait(1s)
+  for i in reverse 0..games {
+    stamp = tab.bounding_box(css(".stamp"))
+    page_top = tab.bounding_box(css("html")).y
+    expect stamp.y >= 0.0 and stamp.y + stamp.height - page_top <= 800.0
+    expect tab.texts(css(".scrap")) == gossip[i] and tab.is_visible("Pip’s rhymes")
+    if i > 0 { tab.click(days[i - 1]) }
+  }
 }
