@@ -46,7 +46,8 @@ view Page() {
           }
           <ExitTable/>
         </section>
-        if sheet.next_unsolved is none { <Report/> } else { <GossipBoard/> }
+        <GossipBoard/>
+        if sheet.is_week_solved { <Report/> }
       </div>
       <Playground/>
     </main>

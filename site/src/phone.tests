@@ -1,5 +1,5 @@
 import test_tabs { css, open_blank_tab, open_tab, wait }
-import ./playing { read_row, solve_monday }
+import ./playing { read_row, solve_monday, solve_tuesday, solve_wednesday }
 
 with test_tabs
 
@@ -43,4 +43,16 @@ test "on a phone, a week can be typed, and a refusal fits without moving anythin
   refusal = tab.bounding_box(css(".refusal"))
   expect refusal.x >= 0.0 and refusal.x + refusal.width <= 360.0
   expect tab.bounding_boxes(css("button")) == before
+}
+
+test "a solved week's stamp fits a phone, beside the longest heading" {
+  tab = open_tab("/")
+  tab.resize(each(320, 360), 740)
+  solve_monday(tab)
+  solve_tuesday(tab)
+  solve_wednesday(tab)
+  wait(1s)
+  (stamp, paper) = (tab.bounding_box(css(".stamp")), tab.bounding_box(css(".notebook")))
+  expect stamp.x >= paper.x and stamp.x + stamp.width <= paper.x + paper.width
+  expect not tab.overflows_horizontally(css("html"))
 }

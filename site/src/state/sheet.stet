@@ -50,8 +50,8 @@ pub live scene = if show.frame is some(frame) {
   scene_at(@puzzle.size, @row, @turn)
 }
 
-// This is none once the whole week is solved.
 pub live next_unsolved = @verdicts.find_where(it => it is not :solved)
+pub live is_week_solved = @next_unsolved is none
 
 task open_first_puzzle { resume() }
 

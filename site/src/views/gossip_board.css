@@ -1,4 +1,5 @@
 .gossip { display: grid; gap: 0.75rem; }
+.gossip header { flex-wrap: wrap-reverse; row-gap: 0.5rem; margin-bottom: 0; }
 
 .scraps {
   display: grid;

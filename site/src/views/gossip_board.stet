@@ -5,25 +5,34 @@ import ../state/sheet
 import ../words/names { weekday }
 import ../words/quotes { quote }
 import ./figures { Portrait }
+import ./report { Stamp }
 
+// A solved week's stamp goes above the scraps, where no number of them can push it out of sight.
 pub view GossipBoard() {
   <section class="gossip">
-    <h2>"{weekday(sheet.today)}’s gossip"</h2>
+    <header>
+      <h2>"{weekday(sheet.today)}’s gossip"</h2>
+      if sheet.is_week_solved { <Stamp/> }
+    </header>
     <ul class="scraps" key={sheet.today}>
       for index in 0..sheet.day.gossip.size { <ScrapOfPaper index={index}/> }
     </ul>
-    <Lengths/>
-    <div class="hint">
-      <button disabled={sheet.verdict is :solved} on.click={sheet.take_hint()}>
-        <Icon name={icons.lightbulb}/>
-        "Hint"
-      </button>
+    if not sheet.is_week_solved {
+      <Lengths/>
+      <div class="hint">
+        <button disabled={sheet.verdict is :solved} on.click={sheet.take_hint()}>
+          <Icon name={icons.lightbulb}/>
+          "Hint"
+        </button>
+        <Advice/>
+      </div>
+    } else if sheet.advice is not none {
       <Advice/>
-    </div>
+    }
   </section>
 }
 
-pub view Advice() {
+view Advice() {
   <div role="status">
     if sheet.advice is some(advice) { <p class="advice">{advice}</p> }
   </div>

@@ -3,6 +3,7 @@ dt { color: var(--ink-faint); font-size: 0.9rem; }
 dd { margin: 0; color: var(--pen); font: italic 1.1rem / 1.25 var(--font-heading); }
 
 .stamp {
+  margin: -0.5rem 0.25rem 0.5rem auto;
   padding: 0.1rem 0.7rem;
   border: 4px double;
   border-radius: 8px;

@@ -4,7 +4,6 @@ import ../state/sheet
 import ../words/names { weekday }
 import ../words/rhymes { rhyme }
 import ./figures { Portrait }
-import ./gossip_board { Advice }
 
 const excuses: List<Text> = [
   "It isn’t cheating. It’s arithmetic.",
@@ -15,12 +14,8 @@ const excuses: List<Text> = [
 ]
 
 pub view Report() {
-  if sheet.advice is not none { <Advice/> }
   <section class="report">
-    <header>
-      <h2>"Pip’s rhymes"</h2>
-      <strong class="stamp">"Caught out!"</strong>
-    </header>
+    <h2>"Pip’s rhymes"</h2>
     <dl>
       for i, day in sheet.puzzle.days key i {
         <dt>{weekday(i)}</dt>
@@ -32,4 +27,8 @@ pub view Report() {
       <q>{excuses[(sheet.choice.week - 1) % excuses.size]}</q>
     </p>
   </section>
+}
+
+pub view Stamp() {
+  <strong class="stamp">"Caught out!"</strong>
 }
