@@ -1,4 +1,4 @@
-import test_tabs { css, open_tab }
+import test_tabs { BrowserTab, css, open_blank_tab, open_tab, role }
 import ./playing { fill, read_row, solve_monday }
 
 with test_tabs
@@ -51,6 +51,30 @@ test "a save that can't be read is set aside, and not written over" {
   tab.store(:local, "tables", damaged)
   tab.reload()
   fill(tab, "Monday", "Beats 6")
+  expect tab.stored(:local, "tables.unread") == damaged
+}
+
+const loss_notice =
+  "Your saved work couldn’t be read, so the tables are blank. The old copy has been kept."
+
+fn open_on(tables: Str) -> BrowserTab {
+  tab = open_blank_tab()
+  tab.store(:local, "tables", tables)
+  tab.visit("/")
+  tab
+}
+
+fn tells_of_loss(tab: BrowserTab) -> Bool { tab.texts(role(:alert)).has(loss_notice) }
+
+test "the page says that a save couldn't be read, and can be played meanwhile" {
+  damaged = `{"infants 1":[{"beats":4}],"infants 2":[{"beats":13}]}`
+  tab = open_on(damaged)
+  expect tells_of_loss(tab)
+  expect read_row(tab, 1) == "? 1st ? Won ? ? ?"
+  fill(tab, "Monday", "Beats 6")
+  expect tells_of_loss(tab)
+  tab.reload()
+  expect tab.value("Beats on Monday") == "6" and not tells_of_loss(tab)
   expect tab.stored(:local, "tables.unread") == damaged
 }
 
