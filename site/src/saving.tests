@@ -78,6 +78,23 @@ test "the page says that a save couldn't be read, and can be played meanwhile" {
   expect tab.stored(:local, "tables.unread") == damaged
 }
 
+test "wherever a save is damaged, either the work shows or the page says why not, and keeps it" {
+  set_time_limit(120s)
+  (before, rest) = (`{"infants 1":[{"beats":4}]`, `,"x":[{"exits":[1],"beats":12}]}`)
+  at = each(0..rest.size)
+  damaged = concat([before, rest.bytes[..at], "3", rest.bytes[at + 1..]]).utf8_lossy()
+  already_open = open_on(before + rest)
+  already_open.store(:local, "tables", damaged)
+  fresh = open_tab("/")
+  is_blank = fresh.value("Beats on Monday") != "4"
+  expect tells_of_loss(fresh) == is_blank
+  expect already_open.value("Beats on Monday") == "4" and not tells_of_loss(already_open)
+
+  expect fresh.stored(:local, "tables") == damaged
+  fill(fresh, "Monday", "Beats 6")
+  expect (fresh.stored(:local, "tables.unread") == damaged) == is_blank
+}
+
 // The first release saved this text, and players' browsers may still hold it.
 test "work that an earlier version saved opens in the same puzzle" {
   tab = open_tab("/")
