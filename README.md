@@ -18,7 +18,7 @@ It's written in Stet, whose pages are experimental. It has only been tried in Ch
 - With a keyboard, press Enter on a day to pick it. Tab visits that day's cells, and skips the others.
 - There are three levels, of five, six and eight children, and each numbered week is another puzzle. The address names the puzzle, so you can send it to a friend. A link moves your place, as any week that you open does.
 - To go to any week, type its number where the week is shown, and press Enter or leave the field. Escape puts the number back. A week is digits alone, worth 1 to 9999, and spaces around it and leading zeros are fine. Anything else opens nothing, and the page says so until you type again, press Escape in the field or open another week.
-- Your work is kept in the browser, with two limits. It may not outlast a crash: a browser that's killed can lose up to its last minute of work. Nor does it outlast damage: one unreadable value, which the page itself never writes, blanks every week.
+- Your work is kept in the browser, with two limits. It may not outlast a crash: a browser that's killed can lose up to its last minute of work. Nor does it outlast damage: one unreadable value, which the page itself never writes, blanks every week. A page that opens on such a save says so until you dismiss the notice, and can be played meanwhile.
 
 ## The rules that it keeps
 1. A rhyme has 3 to 12 beats, and may start on anyone. Beat 1 falls on the starting child. The count goes clockwise, skips those who are out, and resumes on the child after whoever just left.
@@ -31,6 +31,7 @@ It's written in Stet, whose pages are experimental. It has only been tried in Ch
 8. A link or saved work goes on opening the same puzzle, with the same clues.
 9. Moving between weeks, by any means, never changes the work in any of them. Nor does a key that's pressed in the week's field.
 10. The week shown, the address and the puzzle always agree, except for a number that's still being typed.
+11. A save that can't be read is set aside whole, under "tables.unread", before anything is written over it.
 
 ## What's proved
 These hold for every puzzle, in calls that return. The claims are in site/src/rules. Rule 1 is written out in brief.stet, which shares no code with the count, and the count, the marking, the hand and the chalk are each held to it.
@@ -58,6 +59,7 @@ A count always ends, and neither it nor the rigging can panic, short of running 
 - **That a keyboard is enough.** Tab reaches each day's cells, crosses, hint and ring without turning to another day, and arrowing to an option is the same as picking it at once.
 - **Rules 9 and 10,** and reading a typed week. Runs of typed numbers, arrows, levels and links are compared with a model after each move.
 - That a solved week keeps each day's gossip, and has its stamp in sight at 1280 by 800.
+- **Rule 11,** and that the page speaks up just when damage has blanked its tables.
 - All else that the page draws and does: the cells, the captions, taps, undo, saving, two tabs at once, the address, and the fit on a phone.
 
 The sound runs without error in a test, but nobody has listened to it. The chalk's spoken names are tested, but the page hasn't been tried with a screen reader.
@@ -71,4 +73,4 @@ The page uses Stet's look, data table, undo, dialog, tooltips, shortcuts and ico
 - **The data table's grid and its stock rows and headers.** They edit and sort a record's fields, but here the columns are children who change each week, and the rows have to stay in order. Each cell is the browser's own select, which suits a phone, and is also why menus and combobox aren't used.
 - **Sortable.** It needs a whole order, and a row has gaps and exits that mustn't move.
 - **Tabs.** The day is chosen by its row in the table. The boxes above the ring have none selected once a game is over.
-- **Toasts.** A hint or a verdict has to stay while it's thought about.
+- **Toasts.** A hint or a verdict has to stay while it's thought about. A refused week's message belongs beside its field, and goes when that's put right. The notice of an unreadable save may stay throughout play, when a toast would cover the ring's buttons.

@@ -5,6 +5,7 @@ import ./views/erasers { Erasers }
 import ./views/exit_table { ExitTable }
 import ./views/gossip_board { GossipBoard }
 import ./views/help { Help }
+import ./views/loss_notice { LossNotice }
 import ./views/playground { Playground }
 import ./views/report { Report }
 import ./views/week_picker { WeekPicker }
@@ -35,6 +36,7 @@ view Page() {
       </hgroup>
       <div class="controls"><WeekPicker/><Help/></div>
     </header>
+    <LossNotice/>
     <main key={(sheet.choice.level, sheet.choice.week)}>
       <div class="notebook">
         <section>

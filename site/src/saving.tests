@@ -78,6 +78,31 @@ test "the page says that a save couldn't be read, and can be played meanwhile" {
   expect tab.stored(:local, "tables.unread") == damaged
 }
 
+test "the notice can be dismissed, which leaves the save alone and the keyboard in its place" {
+  tab = open_on("[oops")
+  tab.press_in("Dismiss", "enter")
+  tab.press("tab")
+  expect tab.is_focused(css(".exit-table"))
+  tab.click("Next week")
+  expect not tells_of_loss(tab) and tab.stored(:local, "tables") == "[oops"
+}
+
+test "a first visit gets no notice, and nor does readable work with damaged bookmarks" {
+  tab = open_tab("/")
+  expect not tells_of_loss(tab)
+  fill(tab, "Monday", "Beats 6")
+  tab.store(:local, "bookmarks", "[oops")
+  tab.reload()
+  expect tab.value("Beats on Monday") == "6" and not tells_of_loss(tab)
+}
+
+test "an unreadable save stays where it is if there's no room to set it aside" {
+  tab = open_on("[oops")
+  tab.set_storage_full(true)
+  fill(tab, "Monday", "Beats 6")
+  expect tells_of_loss(tab) and tab.stored(:local, "tables") == "[oops"
+}
+
 test "wherever a save is damaged, either the work shows or the page says why not, and keeps it" {
   set_time_limit(120s)
   (before, rest) = (`{"infants 1":[{"beats":4}]`, `,"x":[{"exits":[1],"beats":12}]}`)

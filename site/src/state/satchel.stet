@@ -12,6 +12,9 @@ pub var outside_changes = 0
 live tables =
   storage.slot("tables", Map<Text, List<SavedRow>>(), on.outside_change: @outside_changes += 1)
 
+// The next save sets such a text aside, under "tables.unread".
+pub live is_unreadable = @tables.is_unreadable
+
 // These are the weeks that were last open at each level, with the most recent at the end.
 live bookmarks = storage.slot("bookmarks", List<Choice>())
 
