@@ -89,6 +89,19 @@ test "a second tap, or a tap against a printed exit, writes nothing" {
   expect read_row(tab, 1) == "2nd 1st ? Won ? Pip ?"
 }
 
+fn is_announced_disabled(tab: BrowserTab, target: Str) -> Bool {
+  tab.attribute(target, "aria-disabled") == "true"
+}
+
+test "a child who can't be tapped is announced as disabled, and keeps the focus" {
+  tab = open_tab("/")
+  names = tab.texts(css(".player .name"))
+  expect names.filter(name => is_announced_disabled(tab, "Count out {name}")) == ["Fay", "Pip"]
+  tab.press_in("Count out Ben", "enter")
+  expect read_row(tab, 1) == "2nd 1st ? Won ? ? ?"
+  expect is_announced_disabled(tab, "Count out Ben") and tab.is_focused("Count out Ben")
+}
+
 test "a solved row can be stepped through, but a tap can't spoil it" {
   tab = open_tab("/")
   solve_monday(tab)
