@@ -102,6 +102,37 @@ test "a child who can't be tapped is announced as disabled, and keeps the focus"
   expect is_announced_disabled(tab, "Count out Ben") and tab.is_focused("Count out Ben")
 }
 
+type Stage = blank | no_start | started | miscounted | acting | solved
+
+test "at any stage of a row, a child is announced as disabled just when a press does nothing" {
+  set_time_limit(120s)
+  tab = open_tab("/")
+  stage = Stage.all[each(0..Stage.all.size)]
+  match stage {
+    :blank => {}
+    :no_start => tab.click("Wednesday")
+    :started => fill(tab, "Tuesday", "Start Ivy")
+    :miscounted => fill(tab, "Monday", "Gus 2nd, Ben 3rd, Ivy 4th, Start Pip, Beats 4")
+    :acting | :solved => solve_monday(tab)
+  }
+
+  if stage == :solved { tab.click("1st count") }
+
+  // Five times round is enough to count everyone out, and then try them all once more.
+  names = tab.texts(css(".player .name"))
+  for key in ["enter", "space", "enter", "space", "enter"] {
+    for name in names {
+      child = css(".player", showing: name)
+      (before, was_disabled) = (tab.screen(), is_announced_disabled(tab, child))
+      tab.press_in(child, key)
+      expect was_disabled == (tab.screen() == before)
+      expect tab.is_focused(child)
+    }
+  }
+
+  expect tab.count(css(".winner")) == if stage == :acting { 0 } else { 1 }
+}
+
 test "a solved row can be stepped through, but a tap can't spoil it" {
   tab = open_tab("/")
   solve_monday(tab)
