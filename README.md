@@ -32,6 +32,7 @@ It's written in Stet, whose pages are experimental. It has only been tried in Ch
 9. Moving between weeks, by any means, never changes the work in any of them. Nor does a key that's pressed in the week's field.
 10. The week shown, the address and the puzzle always agree, except for a number that's still being typed.
 11. A save that can't be read is set aside whole, under "tables.unread", before anything is written over it.
+12. A child is announced as disabled exactly when they can't be tapped, and keeps the keyboard's focus.
 
 ## What's proved
 These hold for every puzzle, in calls that return. The claims are in site/src/rules. Rule 1 is written out in brief.stet, which shares no code with the count, and the count, the marking, the hand and the chalk are each held to it.
@@ -60,9 +61,10 @@ A count always ends, and neither it nor the rigging can panic, short of running 
 - **Rules 9 and 10,** and reading a typed week. Runs of typed numbers, arrows, levels and links are compared with a model after each move.
 - That a solved week keeps each day's gossip, and has its stamp in sight at 1280 by 800.
 - **Rule 11,** and that the page speaks up just when damage has blanked its tables.
+- **Rule 12,** by pressing each child at every stage of a row.
 - All else that the page draws and does: the cells, the captions, taps, undo, saving, two tabs at once, the address, and the fit on a phone.
 
-The sound runs without error in a test, but nobody has listened to it. The chalk's spoken names are tested, but the page hasn't been tried with a screen reader.
+The sound runs without error in a test, but nobody has listened to it. The chalk's spoken names are tested, and so is that a refused week and an unreadable save are alerts, but the page hasn't been tried with a screen reader.
 
 ## The code
 In site/src, rules/ has the puzzle, rules/proofs/ has its longer lemmas, words/ has its sentences, state/ has the vars and views/ draws them. The page tests are beside app.stet.

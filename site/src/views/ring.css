@@ -12,13 +12,16 @@
 .unknown { fill: var(--chalk); font: italic 110px var(--font-heading); text-anchor: middle; opacity: 0.25; }
 
 .player { outline: none; cursor: pointer; transition: translate 0.45s ease-in-out; }
-.player.idle { cursor: default; }
+
+/* Stet's look fades whatever is disabled, but a child who can't be tapped is still in the game. */
+.player[aria-disabled="true"] { cursor: default; opacity: 1; }
+
 .halo { fill: transparent; transition: fill 0.15s; }
 .player.pointed_at .halo { fill: #ffd96645; }
 .player:focus-visible .halo { stroke: var(--chalk-blue); stroke-width: 3; }
 
 @media (hover: hover) {
-  .player:not(.idle):hover .halo { fill: #ffffff1a; }
+  .player:not([aria-disabled="true"]):hover .halo { fill: #ffffff1a; }
 }
 
 .body { translate: 0 -20px; transition: scale 0.45s, translate 0.45s, opacity 0.45s; }

@@ -73,7 +73,7 @@ view Player(seat: Seat) {
     role="button"
     tabindex="0"
     aria-label="{if taps.is_choosing_start { "Start on" } else { "Count out" }} {@child.label}"
-    class.idle={not taps.can_tap(seat)}
+    aria-disabled={not taps.can_tap(seat)}
     on.click={taps.tap(seat)}
     on.keydown.enter={taps.tap(seat)}
     on.keydown.space.prevent={taps.tap(seat)}
