@@ -36,6 +36,15 @@ test "an address that names no puzzle opens the first" {
   expect tab.address() == "/?level=infants&week=1" and tab.is_disabled("Previous week")
 }
 
+// Adding a fragment by hand makes a step in the history without loading the page again.
+test "going back from a fragment opens the week that the address names" {
+  tab = open_tab("/?level=seniors&week=5")
+  tab.visit("/?level=seniors&week=5#playground")
+  tab.click("Next week")
+  tab.back()
+  expect (tab.address(), tab.value("Week")) == ("/?level=seniors&week=5", "5")
+}
+
 test "a solved row leads on to one that isn't, and the last to next week" {
   tab = open_tab("/")
   solve_tuesday(tab)
