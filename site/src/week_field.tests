@@ -195,3 +195,16 @@ test "any moves end at the week that they name, with its work as it was left" {
     expect move is :write(_) or tab.stored(:local, "tables") == saved
   }
 }
+
+test "however the history was made, Back and Forward open the week that was left there" {
+  tab = open_tab("/")
+  for week in [2, 3] {
+    tab.visit(each("{tab.address()}#here", "/?level=infants&week=5000", "/"))
+    enter_week(tab, "{week}")
+  }
+
+  for i, week in [2, 1, 2, 3] {
+    if i < 2 { tab.back() } else { tab.forward() }
+    expect_open(tab, :infants, week)
+  }
+}
