@@ -58,7 +58,7 @@ A count always ends, and neither it nor the rigging can panic, short of running 
 - **That the screen is enough.** The same player solves a week of each level from what the page shows, and follows the hand through a game in each size of ring.
 - That following the hints solves a row, whatever was written in it, and that the chalk is right whichever of a game's exits are filled in.
 - **That a keyboard is enough.** Tab reaches each day's cells, crosses, hint and ring without turning to another day, and arrowing to an option is the same as picking it at once.
-- **Rules 9 and 10,** and reading a typed week. Runs of typed numbers, arrows, levels and links are compared with a model after each move.
+- **Rules 9 and 10,** and reading a typed week. Runs of typed numbers, arrows, levels and links are compared with a model after each move, and Back and Forward are tried on each kind of history.
 - That a solved week keeps each day's gossip, and has its stamp in sight at 1280 by 800.
 - **Rule 11,** and that the page speaks up just when damage has blanked its tables.
 - **Rule 12,** by pressing each child at every stage of a row.

@@ -55,6 +55,13 @@ pub live is_week_solved = @next_unsolved is none
 
 task open_first_puzzle { resume() }
 
+// Back and Forward can change the address without loading the page again.
+task follow_address {
+  restart on address.chosen()
+
+  if address.chosen() is some(chosen) { open(chosen) }
+}
+
 task follow_other_tabs {
   restart on satchel.outside_changes
 
