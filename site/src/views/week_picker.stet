@@ -37,7 +37,9 @@ view WeekField() {
     week = read_week(@typed else return)
     @typed = none
     @is_refused = week is none
-    if week is some(number) { sheet.open(Choice { level: sheet.choice.level, week: number }) }
+    if week is some(number) {
+      sheet.open(Choice { level: sheet.choice.level, week: number })
+    }
   }
 
   task follow_open_week {
@@ -54,7 +56,10 @@ view WeekField() {
         enterkeyhint="go"
         autocomplete="off"
         value={@typed else "{sheet.choice.week}"}
-        on.input={@typed = value; @is_refused = false}
+        on.input={
+          @typed = value
+          @is_refused = false
+        }
         on.keydown.enter={finish_typing()}
         on.keydown.escape={put_back()}
         on.blur={finish_typing()}
