@@ -10,11 +10,12 @@ A playground logic puzzle. Children in a ring count along a rhyme, and whoever g
 It's written in Stet, whose pages are experimental. It has only been tried in Chromium.
 
 ## Playing
-- Pick a day in the table, read its gossip, and cross off the lengths that it rules out.
+- Pick a day in the table and read its gossip. The day's rough book has a square for each game, which is a start and a length. Cross off the lengths, starts and squares that the gossip rules out, and it counts the games that are left.
+- Try a game that's left, and the hand acts it out without writing in the table. One that can't agree with the printed exits is crossed off for you. One that does can be written in, but whether it fits the gossip is yours to judge.
 - Fill in the row's cells, or tap the children in the ring as they go out. The numbers chalked in front of a child are the beats that would land on them.
 - A pointing hand acts out any row that's filled in. If the row is miscounted, the hand stops where they disagree.
 - **Hint** takes one step and gives its reason, or takes back a mistake. Ctrl+Z undoes, and Ctrl+Shift+Z redoes.
-- A solved week is stamped "Caught out!", and gets a report of Pip's rhymes. The picked day's gossip stays on show, without Hint and the crosses.
+- A solved week is stamped "Caught out!", and gets a report of Pip's rhymes. The picked day's gossip stays on show, without Hint and the rough book.
 - With a keyboard, press Enter on a day to pick it. Tab visits that day's cells, and skips the others.
 - There are three levels, of five, six and eight children, and each numbered week is another puzzle. The address names the puzzle, so you can send it to a friend. A link moves your place, as any week that you open does.
 - To go to any week, type its number where the week is shown, and press Enter or leave the field. Escape puts the number back. A week is digits alone, worth 1 to 9999, and spaces around it and leading zeros are fine. Anything else opens nothing, and the page says so until you type again, press Escape in the field or open another week.
@@ -25,14 +26,19 @@ It's written in Stet, whose pages are experimental. It has only been tried in Ch
 2. A row is solved only if it's exactly the order that its start and length produce, and fits the clues.
 3. Pip wins every game.
 4. All gossip is true. It's added until, together with the printed exits, it separates the answer from every other allowed start and length, including those that Pip would also win. Pip's crown isn't counted as a clue for this, so it's only ever extra help.
-5. The table prints the winner and the exits that the clues rely on, and no others. Changing one entry leaves the rest of the row alone, except that nobody goes out twice, and a length is never both chosen and crossed off. An option that the keys only pass over changes nothing.
+5. The table prints the winner and the exits that the clues rely on, and no others. Changing one entry leaves the rest of the row alone, except that nobody goes out twice, and rule 13 is kept. An option that the keys only pass over changes nothing.
 6. The hand points at the child who has the beat.
-7. A hint is right, and so is its reason. If a day's gossip mentions the day before, its hints wait until that row is solved.
-8. A link or saved work goes on opening the same puzzle, with the same clues.
+7. A hint is right, and so is its reason, so it never crosses off the answer. If a day's gossip mentions the day before, its hints wait until that row is solved.
+8. A link or saved work goes on opening the same puzzle, with the same clues and crosses.
 9. Moving between weeks, by any means, never changes the work in any of them. Nor does a key that's pressed in the week's field.
 10. The week shown, the address and the puzzle always agree, except for a number that's still being typed.
 11. A save that can't be read is set aside whole, under "tables.unread", before anything is written over it.
 12. A child is announced as disabled exactly when they can't be tapped, and keeps the keyboard's focus.
+13. Nothing is both chosen in the row and crossed off. Choosing a start or a length takes back its cross, and that of the square that the row then names. Crossing off a chosen start or length blanks it, and crossing off the row's square blanks both. Exits stay.
+14. A game is out if its square, its start or its length is crossed off. Taking one cross back leaves all the others. Crosses are saved, shared between tabs, undone and rubbed out with their row.
+15. A try shows exactly the game that its start and length produce, from a full ring. It stops at the first exit that can't agree with the printed exits or Pip's crown, whatever the gossip says and whatever is written. When the hand gets there, or at Skip, that square is crossed off as if by the player. So a try never crosses off the answer.
+16. A try stays on show until it's put away, another begins, the work changes in any other way, or the day is left. One that's cut short crosses off nothing. Meanwhile the children and the boxes above the ring can't be pressed. "Write it in" is one step to undo, and starts no show.
+17. Hints first take back mistakes, one each, and a cross on the answer's length, start or square is one. While the row has no length and several are uncrossed, they go by the gossip about length, then by each scrap that's only about the start, and then cross off every length whose only game with the earliest printed exit is out. Only then do they count games through.
 
 ## What's proved
 These hold for every puzzle, in calls that return. The claims are in site/src/rules. Rule 1 is written out in brief.stet, which shares no code with the count, and the count, the marking, the hand and the chalk are each held to it.
