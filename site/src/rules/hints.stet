@@ -73,12 +73,12 @@ spec fn is_due(hint: Hint, row: Row, answer: Game) -> Bool {
     :wrong_beats(beats) => row.beats == beats
     :wrong_start(seat) => row.start == seat
     :wrong_exit(seat, turn) => turn < row.exits.size and row.exits[turn] == seat
-    :wrong_cross(beats) => row.crossed_off.has(beats)
+    :wrong_cross(beats) => row.crosses.has(:length(beats))
     :against_gossip(_, lengths) | :against_exits(lengths) => not lengths.is_empty()
-      and every beats in lengths { not row.crossed_off.has(beats) }
-    :against_count(game) => not row.crossed_off.has(game.beats)
+      and every beats in lengths { not row.crosses.has(:length(beats)) }
+    :against_count(game) => not row.crosses.has(:length(game.beats))
     :beats(beats) => row.beats is none
-      and every other: Beats { row.crossed_off.has(other) == (other != beats) }
+      and every other: Beats { row.crosses.has(:length(other)) == (other != beats) }
     :start(_) => row.start is none and row.beats == answer.beats
     :exit(_, turn) => row.start == answer.start
       and row.beats == answer.beats
@@ -104,7 +104,7 @@ pub fn next_hint(day: Day, row: Row) -> Hint? {
   if row.beats is none {
     open = all_lengths.filter(beats => row.allows(beats))
     prove every beats: Beats { all_lengths.has(beats) }
-    prove every beats: Beats { open.has(beats) != row.crossed_off.has(beats) }
+    prove every beats: Beats { open.has(beats) != row.crosses.has(:length(beats)) }
     return narrow_lengths(day, open)
   }
 
@@ -117,7 +117,7 @@ pub fn next_hint(day: Day, row: Row) -> Hint? {
 fn find_mistake(answer: Game, row: Row) -> Hint? {
   if row.beats is some(beats) and beats != answer.beats { return :wrong_beats(beats) }
   if row.start is some(seat) and seat != answer.start { return :wrong_start(seat) }
-  if row.crossed_off.has(answer.beats) { return :wrong_cross(answer.beats) }
+  if row.crosses.has(:length(answer.beats)) { return :wrong_cross(answer.beats) }
   for turn, exit in row.exits {
     if exit is some(seat) and seat != answer.order[turn] { return :wrong_exit(seat, turn) }
   }
@@ -168,14 +168,14 @@ fn narrow_lengths(day: Day, open: [Beats]) -> Hint {
 // Whether a row now has what a hint said that it would.
 spec fn is_done(hint: Hint, row: Row) -> Bool {
   match hint {
-    :wrong_beats(beats) => row.crossed_off.has(beats)
+    :wrong_beats(beats) => row.crosses.has(:length(beats))
     :wrong_start(_) => row.start is none
     :wrong_exit(seat, _) => row.printed.has(seat) or not row.exits.has(seat)
-    :wrong_cross(beats) => not row.crossed_off.has(beats)
+    :wrong_cross(beats) => not row.crosses.has(:length(beats))
     :against_gossip(_, lengths) | :against_exits(lengths) => every beats in lengths {
-      row.crossed_off.has(beats)
+      row.crosses.has(:length(beats))
     }
-    :against_count(game) => row.crossed_off.has(game.beats)
+    :against_count(game) => row.crosses.has(:length(game.beats))
     :beats(beats) => row.beats == beats
     :start(seat) => row.start == seat
     :exit(seat, turn) =>
@@ -192,8 +192,8 @@ spec fn does_no_harm(before: Row, after: Row, answer: Game) -> Bool {
     or after.beats == answer.beats
     or (after.beats is none and before.beats != answer.beats)
   are_crosses_safe = every beats: Beats {
-    is_crossed = after.crossed_off.has(beats)
-    is_crossed == before.crossed_off.has(beats) or is_crossed == (beats != answer.beats)
+    is_crossed = after.crosses.has(:length(beats))
+    is_crossed == before.crosses.has(:length(beats)) or is_crossed == (beats != answer.beats)
   }
 
   are_exits_safe = after.exits.size == before.exits.size and every turn, was in before.exits {
@@ -213,16 +213,16 @@ pub fn Hint.apply(self, edit row: Row) {
   }
 
   match self {
-    :wrong_beats(beats) => row.cross_off(beats)
-    :wrong_start(_) => row.start = none
+    :wrong_beats(beats) => row.cross_off(:length(beats))
+    :wrong_start(_) => row.choose_start(none)
     :wrong_exit(seat, _) => row.rub_out(seat)
-    :wrong_cross(beats) => row.toggle_cross(beats)
+    :wrong_cross(beats) => row.toggle_cross(:length(beats))
     :against_gossip(_, lengths) | :against_exits(lengths) => for beats in lengths {
-      row.cross_off(beats)
+      row.cross_off(:length(beats))
     }
-    :against_count(game) => row.cross_off(game.beats)
+    :against_count(game) => row.cross_off(:length(game.beats))
     :beats(beats) => row.choose_beats(beats)
-    :start(seat) => row.start = seat
+    :start(seat) => row.choose_start(seat)
     :exit(seat, turn) => row.write(seat, turn)
   }
 }

@@ -1,5 +1,6 @@
 // One row of the table, as the player has filled it in so far.
-import ./counting { Beats, Seat, Turn }
+import ./counting { Beats, Seat, Turn, all_lengths }
+import ./crosses { Cross }
 import ./day { Day }
 import ./game { Game }
 
@@ -7,9 +8,9 @@ import ./game { Game }
 pub type Row {
   pub readonly printed: List<Seat?>,
   pub readonly exits: List<Seat?>,
-  pub start: Seat? = none,
+  pub readonly start: Seat? = none,
   pub readonly beats: Beats? = none,
-  pub readonly crossed_off: Set<Beats> = Set(),
+  pub readonly crosses: Set<Cross> = Set(),
 }
   // What's printed is never lost.
   claim @exits.size == @printed.size
@@ -20,8 +21,12 @@ pub type Row {
     every b, other in @exits { a == b or one is none or one != other }
   }
 
-  // A length is never both chosen and crossed off.
-  claim if @beats is some(chosen) { not @crossed_off.has(chosen) }
+  // Nothing is both chosen and crossed off.
+  claim if @beats is some(beats) { not @crosses.has(:length(beats)) }
+  claim if @start is some(start) { not @crosses.has(:start(start)) }
+  claim if @start is some(start) and @beats is some(beats) {
+    not @crosses.has(:square(start, beats))
+  }
 
 // Whether the row prints the winner and the exits that the day's clues rely on, and no others.
 pub spec fn Row.is_printed_for(self, day: Day) -> Bool {
@@ -33,7 +38,7 @@ pub spec fn Row.is_printed_for(self, day: Day) -> Bool {
 
 pub fn Row.new(day: Day) -> Row {
   claim result.is_printed_for(day) and result.exits == result.printed
-  claim result.start is none and result.beats is none and result.crossed_off.is_empty()
+  claim result.start is none and result.beats is none and result.crosses.is_empty()
 
   order = day.answer.order
   printed = List.filled_by(order.size, turn => {
@@ -70,11 +75,11 @@ spec fn Row.has_same_but_exits(self, other: Row) -> Bool {
   @printed == other.printed
     and @start == other.start
     and @beats == other.beats
-    and identical(@crossed_off, other.crossed_off)
+    and identical(@crosses, other.crosses)
 }
 
-spec fn Row.has_same_but_lengths(self, other: Row) -> Bool {
-  @printed == other.printed and @exits == other.exits and @start == other.start
+spec fn Row.has_same_exits(self, other: Row) -> Bool {
+  @printed == other.printed and @exits == other.exits
 }
 
 // Moves a child to a turn, in place of whoever had it. It does nothing if either is printed.
@@ -109,37 +114,63 @@ pub fn Row.rub_out(edit self, seat: Seat) {
 
 // Whether a number is an allowed length that the player hasn't crossed off.
 pub fn Row.allows(self, number: Int) -> Bool {
-  Beats.of(number) is some(beats) and not @crossed_off.has(beats)
+  Beats.of(number) is some(beats) and not @crosses.has(:length(beats))
 }
 
-// Choosing a length and crossing it off undo each other.
-pub fn Row.choose_beats(edit self, beats: Beats?) {
-  claim @has_same_but_lengths(old self) and @beats == beats
-  claim every length: Beats {
-    @crossed_off.has(length) == ((old @crossed_off).has(length) and beats != length)
-  }
+pub fn Row.is_out(self, start: Seat, beats: Beats) -> Bool {
+  claim result == any cross in @crosses { cross.rules_out(start, beats) }
 
-  @beats = beats
-  if beats is some(chosen) { _ = @crossed_off.swap_remove(chosen) }
+  @crosses.has(:square(start, beats)) or @crosses.has(:start(start)) or @crosses.has(:length(beats))
 }
 
-pub fn Row.cross_off(edit self, beats: Beats) {
-  claim @has_same_but_lengths(old self)
-  claim @beats == if old @beats == beats { none } else { old @beats }
-  claim every length: Beats {
-    @crossed_off.has(length) == ((old @crossed_off).has(length) or length == beats)
-  }
-
-  @crossed_off.add(beats)
-  if @beats == beats { @beats = none }
+pub fn Row.games_left(self) -> Int {
+  starts: List<Seat> = List.filled_by(@exits.size, seat => seat)
+  starts.sum(start => all_lengths.count(beats => not @is_out(start, beats)))
 }
 
-pub fn Row.toggle_cross(edit self, beats: Beats) {
-  claim @has_same_but_lengths(old self)
-  claim @beats == if old @beats == beats and @crossed_off.has(beats) { none } else { old @beats }
-  claim every length: Beats {
-    (@crossed_off.has(length) != (old @crossed_off).has(length)) == (length == beats)
+// Choosing and crossing off undo each other.
+pub fn Row.choose(edit self, start: Seat?, beats: Beats?) {
+  claim @has_same_exits(old self) and @start == start and @beats == beats
+  claim every cross: Cross {
+    @crosses.has(cross) == ((old @crosses).has(cross) and not cross.rules_out(start, beats))
   }
 
-  if not @crossed_off.swap_remove(beats) { @cross_off(beats) }
+  (@start, @beats) = (start, beats)
+  @crosses.retain(cross => not cross.rules_out(start, beats))
+}
+
+pub fn Row.choose_start(edit self, start: Seat?) { @choose(start, @beats) }
+
+pub fn Row.choose_beats(edit self, beats: Beats?) { @choose(@start, beats) }
+
+// Whether the start and length are as they were, but blank where a new cross falls on them.
+spec fn Row.has_given_way(self, was: Row, cross: Cross) -> Bool {
+  is_on_square = cross is :square(start, beats) and was.start == start and was.beats == beats
+  is_on_start = cross is :start(start) and was.start == start
+  is_on_length = cross is :length(beats) and was.beats == beats
+  @start == (if is_on_square or is_on_start { none } else { was.start })
+    and @beats == (if is_on_square or is_on_length { none } else { was.beats })
+}
+
+pub fn Row.cross_off(edit self, cross: Cross) {
+  claim @has_same_exits(old self) and @has_given_way(old self, cross)
+  claim every other: Cross {
+    @crosses.has(other) == ((old @crosses).has(other) or other == cross)
+  }
+
+  if cross.rules_out(@start, @beats) {
+    if cross is not :length(_) { @start = none }
+    if cross is not :start(_) { @beats = none }
+  }
+
+  @crosses.add(cross)
+}
+
+pub fn Row.toggle_cross(edit self, cross: Cross) {
+  claim @has_same_exits(old self) and @has_given_way(old self, cross)
+  claim every other: Cross {
+    (@crosses.has(other) != (old @crosses).has(other)) == (other == cross)
+  }
+
+  if not @crosses.swap_remove(cross) { @cross_off(cross) }
 }

@@ -14,7 +14,7 @@ pub fn sample_day() -> Day { sample_puzzle().days[0] }
 
 pub fn filled_row(start: Seat, beats: Beats, order: [Seat]) -> Row {
   var row = Row(sample_day())
-  row.start = start
+  row.choose_start(start)
   row.choose_beats(beats)
   for turn, seat in order { row.write(seat, turn) }
   row

@@ -1,14 +1,18 @@
 // A row as the browser keeps it.
 import json { Json }
-import ./counting { Beats, Seat, all_lengths }
+import ./counting { Beats, Seat }
+import ./crosses { Cross }
 import ./day { Day }
 import ./row { Row }
 
+// `crossed_off` has the lengths, which were all that the first release could cross off.
 pub data SavedRow {
   exits: List<Seat?> = [],
   start: Seat? = none,
   beats: Beats? = none,
   crossed_off: List<Beats> = [],
+  crossed_starts: List<Seat> = [],
+  crossed_squares: List<(Seat, Beats)> = [],
 }
 
 pub SavedRow is Json
@@ -18,12 +22,27 @@ spec fn SavedRow.records(self, row: Row) -> Bool {
   @exits == row.exits
     and @start == row.start
     and @beats == row.beats
-    and every beats: Beats { @crossed_off.has(beats) == row.crossed_off.has(beats) }
+    and every cross: Cross { @has_cross(cross) == row.crosses.has(cross) }
+}
+
+spec fn SavedRow.has_cross(self, cross: Cross) -> Bool {
+  match cross {
+    :length(beats) => @crossed_off.has(beats)
+    :start(seat) => @crossed_starts.has(seat)
+    :square(seat, beats) => @crossed_squares.has((seat, beats))
+  }
 }
 
 spec fn belongs_to(row: Row, day: Day) -> Bool {
   is_start_in_ring = if row.start is some(seat) { seat < day.answer.children } else { true }
-  row.is_printed_for(day) and is_start_in_ring and every exit in row.exits {
+  are_crosses_in_ring = every cross in row.crosses {
+    match cross {
+      :length(_) => true
+      :start(seat) | :square(seat, _) => seat < day.answer.children
+    }
+  }
+
+  row.is_printed_for(day) and is_start_in_ring and are_crosses_in_ring and every exit in row.exits {
     if exit is some(seat) { seat < day.answer.children }
   }
 }
@@ -31,8 +50,20 @@ spec fn belongs_to(row: Row, day: Day) -> Bool {
 pub fn SavedRow.of(row: Row) -> SavedRow {
   claim result.records(row)
 
-  crossed_off = all_lengths.filter(beats => row.crossed_off.has(beats))
-  SavedRow { exits: row.exits, start: row.start, beats: row.beats, crossed_off }
+  var saved = SavedRow { exits: row.exits, start: row.start, beats: row.beats }
+  for cross in row.crosses {
+    match cross {
+      :length(beats) => saved.crossed_off.push(beats)
+      :start(seat) => saved.crossed_starts.push(seat)
+      :square(seat, beats) => saved.crossed_squares.push((seat, beats))
+    }
+  }
+
+  // The same work is saved as the same text, whatever order it was done in.
+  saved.crossed_off.sort()
+  saved.crossed_starts.sort()
+  saved.crossed_squares.sort()
+  saved
 }
 
 // What's saved may have been edited by hand, so it's written into a new row as a player would write
@@ -50,7 +81,7 @@ pub fn SavedRow.restore(self, day: Day) -> Row {
   children = day.answer.children
   var row = Row(day)
   for turn, exit in @exits {
-    invariant belongs_to(row, day) and row.start is none and row.crossed_off.is_empty()
+    invariant belongs_to(row, day) and row.start is none and row.crosses.is_empty()
     invariant every was: Row {
       if belongs_to(was, day) and @exits == was.exits {
         every other in 0..children {
@@ -62,19 +93,15 @@ pub fn SavedRow.restore(self, day: Day) -> Row {
     if exit is some(seat) and seat < children and turn < children { row.write(seat, turn) }
   }
 
-  if @start is some(seat) and seat < children { row.start = seat }
-  spec written = row
-  for at, beats in @crossed_off {
-    invariant row.printed == written.printed
-      and row.exits == written.exits
-      and row.start == written.start
-    invariant every length: Beats {
-      row.crossed_off.has(length) == @crossed_off[..at].has(length)
-    }
-
-    row.cross_off(beats)
+  for beats in @crossed_off { row.cross_off(:length(beats)) }
+  for seat in @crossed_starts {
+    if seat < children { row.cross_off(:start(seat)) }
   }
 
-  row.choose_beats(@beats)
+  for (seat, beats) in @crossed_squares {
+    if seat < children { row.cross_off(:square(seat, beats)) }
+  }
+
+  row.choose(if @start is some(seat) and seat < children { seat } else { none }, @beats)
   row
 }

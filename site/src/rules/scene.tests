@@ -35,7 +35,7 @@ test "whichever exits of a game are written, the chalk never misleads" {
   blank = Row(settle(game, none, [], []))
   for written in 0..(1 << (children - 1)) {
     var row = copy blank
-    row.start = game.start
+    row.choose_start(game.start)
     for turn, seat in game.order {
       if ((written >> turn) & 1) == 1 { row.write(seat, turn) }
     }

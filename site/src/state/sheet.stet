@@ -1,6 +1,7 @@
 // The puzzle that's open, and what the player has written in its table.
 import extra/undo
 import ../rules/counting { Beats, Seat, Turn }
+import ../rules/crosses { Cross }
 import ../rules/hints { next_hint }
 import ../rules/row { Row }
 import ../rules/scene { Scene, opening_turn, scene_at }
@@ -26,7 +27,7 @@ var turn: Turn = 0
 pub var advice: Text? = none
 
 // A pick in one of these cells can rub out another child's exit, or a cross.
-type Cell = exit(Seat) | beats
+type Cell = exit(Seat) | start | beats
 
 // The cell that the player is picking in, and the row as it was before they began.
 var picking: (Cell, Row)? = none
@@ -115,9 +116,15 @@ pub fn act_out() {
 pub fn set_exit(seat: Seat, exit: Turn) { change(it => it.write(seat, exit)) }
 
 // The ring goes back to the first count, which is the one that a start decides.
-pub fn set_start(seat: Seat?) {
+pub fn pick_start(seat: Seat?) {
   @turn = 0
-  change(it => it.start = seat)
+  pick(:start, it => it.choose_start(seat))
+}
+
+// Unlike an option that's passed over, this takes its crosses back for good.
+pub fn set_start(seat: Seat) {
+  pick_start(seat)
+  finish_picking()
 }
 
 pub fn pick_exit(seat: Seat, exit: Turn?) {
@@ -139,7 +146,7 @@ fn pick(cell: Cell, make_change: fn(edit Row)) {
 
 pub fn finish_picking() { @picking = none }
 
-pub fn toggle_cross(beats: Beats) { change(it => it.toggle_cross(beats)) }
+pub fn toggle_cross(cross: Cross) { change(it => it.toggle_cross(cross)) }
 
 pub fn clear_row() {
   blank = Row(@day)

@@ -27,7 +27,7 @@ pub view ExitCell(day: Size, seat: Seat) {
 }
 
 pub view StartCell(day: Size, label: Str) {
-  <Blank day={day} label={label} written={sheet.rows[day].start} on.pick={sheet.set_start(value)}>
+  <Blank day={day} label={label} written={sheet.rows[day].start} on.pick={sheet.pick_start(value)}>
     for seat in 0..sheet.puzzle.size {
       <option value="{seat}">{sheet.puzzle.name(seat)}</option>
     }

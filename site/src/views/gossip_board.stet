@@ -59,8 +59,8 @@ view Lengths() {
         <button
           class="plain length"
           aria-label="Cross off {beats}"
-          aria-pressed={sheet.row.crossed_off.has(beats)}
-          on.click={sheet.toggle_cross(beats)}
+          aria-pressed={sheet.row.crosses.has(:length(beats))}
+          on.click={sheet.toggle_cross(:length(beats))}
         >
           "{beats}"
         </button>

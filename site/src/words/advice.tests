@@ -37,7 +37,7 @@ test "hints reason their way through a blank row" {
 
 test "mistakes are put right first" {
   var row = filled_row(1, 12, [2, 1])
-  row.cross_off(3)
+  row.cross_off(:length(3))
   expect follow_hints(sample_puzzle(), 0, row)[..4] == [
     "It wasn’t 12 beats, so that’s crossed off.",
     "It didn’t start on Ben, so that’s rubbed out.",

@@ -9,7 +9,7 @@ test "a solved row is named by its own day" {
   var puzzle = sample_puzzle()
   puzzle.add_day(6, [0], [])
   var row = Row(puzzle.days[1])
-  row.start = 0
+  row.choose_start(0)
   row.choose_beats(6)
   for turn, seat in [0, 2, 1, 4] { row.write(seat, turn) }
   expect caption(puzzle, 1, row, 4) == "Tuesday is solved! It was rigged with 6 beats from Ada."
