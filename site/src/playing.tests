@@ -51,3 +51,13 @@ pub fn tap(tab: BrowserTab, names: Str) {
 }
 
 pub fn read_caption(tab: BrowserTab) -> Text { tab.texts(css(".caption")).join(" ") }
+
+// The rough book's square for a game, such as "4 beats from Dot".
+pub fn square(game: Str) -> Text { css(".square[aria-label^='{game},']") }
+
+// Crosses off lengths and starts, as in "3 5 Ada", or takes those crosses back.
+pub fn cross_off(tab: BrowserTab, lines: Str) {
+  for line in lines.split(' ') { tab.click("Cross off {line}") }
+}
+
+pub fn games_left(tab: BrowserTab) -> Text { tab.texts(css(".games-left")).join(" ") }

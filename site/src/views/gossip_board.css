@@ -1,4 +1,4 @@
-.gossip { display: grid; gap: 0.75rem; }
+.gossip { display: grid; grid-template-columns: minmax(0, 1fr); gap: 0.75rem; outline: none; }
 .gossip header { flex-wrap: wrap-reverse; row-gap: 0.5rem; margin-bottom: 0; }
 
 .scraps {
@@ -28,26 +28,6 @@
 .scrap :global(.portrait) { grid-row: 1 / 3; }
 q { grid-column: 2; font: 1.1rem / 1.2 var(--font-heading); }
 .teller { grid-column: 2; color: #5c554a; font-size: 0.8rem; }
-
-.lengths { margin-top: 0.25rem; color: var(--ink-faint); font-size: 0.9rem; }
-.lengths div { display: grid; grid-template-columns: repeat(10, 1fr); gap: 0.25rem; margin-top: 0.3rem; }
-
-.length {
-  height: 2.4rem;
-  border: 1px solid var(--ruling);
-  border-radius: 6px;
-  background: #fff;
-  color: var(--ink);
-  font-size: 1rem;
-  font-weight: 700;
-  text-align: center;
-}
-
-.length[aria-pressed="true"] {
-  background: linear-gradient(to top left, transparent 47%, var(--pen-red) 48% 52%, transparent 53%);
-  color: #948b78;
-  font-weight: 400;
-}
 
 .hint { display: grid; grid-template-columns: auto 1fr; align-items: start; gap: 0.75rem; }
 .hint button { border: 2px solid; background: none; color: var(--pen); font-weight: 700; }

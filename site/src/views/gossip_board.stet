@@ -1,15 +1,16 @@
-// What's being said about the day's game, and a place to cross off the lengths that it rules out.
+// What's being said about the day's game, and a place to cross off the games that it rules out.
 import icons { Icon }
-import ../rules/counting { all_lengths }
 import ../state/sheet
 import ../words/names { weekday }
 import ../words/quotes { quote }
 import ./figures { Portrait }
 import ./report { Stamp }
+import ./rough_book { RoughBook }
 
 // A solved week's stamp goes above the scraps, where no number of them can push it out of sight.
+// The board takes the focus if the week is solved while it's in the rough book.
 pub view GossipBoard() {
-  <section class="gossip">
+  <section class="gossip" tabindex="-1">
     <header>
       <h2>"{weekday(sheet.today)}’s gossip"</h2>
       if sheet.is_week_solved { <Stamp/> }
@@ -18,7 +19,7 @@ pub view GossipBoard() {
       for index in 0..sheet.day.gossip.size { <ScrapOfPaper index={index}/> }
     </ul>
     if not sheet.is_week_solved {
-      <Lengths/>
+      <RoughBook/>
       <div class="hint">
         <button disabled={sheet.verdict is :solved} on.click={sheet.take_hint()}>
           <Icon name={icons.lightbulb}/>
@@ -49,22 +50,4 @@ view ScrapOfPaper(index: Size) {
       if not sheet.puzzle.ring.has(@said.teller) { ", watching" }
     </span>
   </li>
-}
-
-view Lengths() {
-  <div class="lengths" role="group" aria-labelledby="lengths-title">
-    <span id="lengths-title">"Cross off the lengths it can’t be"</span>
-    <div>
-      for beats in all_lengths {
-        <button
-          class="plain length"
-          aria-label="Cross off {beats}"
-          aria-pressed={sheet.row.crosses.has(:length(beats))}
-          on.click={sheet.toggle_cross(:length(beats))}
-        >
-          "{beats}"
-        </button>
-      }
-    </div>
-  </div>
 }

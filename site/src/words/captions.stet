@@ -6,12 +6,13 @@ import ../rules/scene { scene_at }
 import ../rules/verdict { completed_game, judge }
 import ./names { ordinal, weekday }
 import ./quotes { cite }
+import ./squares { name_game }
 
 // Gives the verdict on a row that's complete, and otherwise says what to do at this turn.
 pub fn caption(puzzle: Puzzle, today: Size, row: Row, turn: Turn) -> Text {
   day = puzzle.days[today]
   game = completed_game(day, row) else return prompt(puzzle, row, turn)
-  count = "{game.beats} beats from {puzzle.name(game.start)}"
+  count = name_game(puzzle, game.start, game.beats)
   match judge(day, row) {
     :unfinished => prompt(puzzle, row, turn)
     :solved => "{weekday(today)} is solved! It was rigged with {count}."

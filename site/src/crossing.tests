@@ -1,0 +1,132 @@
+import test_tabs { css, open_blank_tab, open_tab, role }
+import ./playing { cross_off, fill, games_left, read_row, square }
+import ./playing { solve_monday, solve_tuesday, solve_wednesday }
+
+with test_tabs
+
+const seniors_7 = "/?level=seniors&week=7"
+
+test "lengths, starts and squares are crossed off apart, and are kept with their row" {
+  set_time_limit(120s)
+  tab = open_tab(seniors_7)
+  expect games_left(tab) == "80 games left"
+  cross_off(tab, "3 5 7 9 11")
+  expect games_left(tab) == "40 games left"
+  cross_off(tab, "Ada")
+  expect games_left(tab) == "35 games left"
+  tab.click(square("4 beats from Dot"))
+  expect games_left(tab) == "34 games left"
+  cross_off(tab, "4")
+  expect games_left(tab) == "28 games left"
+  cross_off(tab, "4")
+  expect games_left(tab) == "34 games left" and tab.is_visible("4 beats from Dot, crossed off")
+
+  tab.reload()
+  expect games_left(tab) == "34 games left"
+  tab.click("Tuesday")
+  expect games_left(tab) == "80 games left"
+  tab.click("Monday")
+  tab.click("Rub out this row")
+  expect games_left(tab) == "80 games left"
+  tab.click("Undo")
+  expect games_left(tab) == "34 games left"
+}
+
+test "nothing is both chosen and crossed off" {
+  set_time_limit(120s)
+  tab = open_tab(seniors_7)
+  fill(tab, "Monday", "Eli 2nd")
+  cross_off(tab, "Pip")
+  tab.click(square("6 beats from Pip"))
+  expect games_left(tab) == "70 games left"
+  fill(tab, "Monday", "Start Pip")
+  expect games_left(tab) == "79 games left"
+  fill(tab, "Monday", "Beats 6")
+  expect games_left(tab) == "80 games left"
+  tab.click(square("6 beats from Pip"))
+  expect games_left(tab) == "79 games left" and read_row(tab, 1) == "? ? 2nd ? 1st ? ? Won ? ?"
+
+  cross_off(tab, "Dot")
+  for _ in 0..3 { tab.press_in("Start on Monday", "down") }
+  expect read_row(tab, 1) == "? ? 2nd ? 1st ? ? Won Eli ?"
+  expect tab.texts(css(".starter[aria-pressed=true]")) == ["Dot"]
+}
+
+test "a start that's tapped in the ring loses its cross for good" {
+  tab = open_tab("/")
+  tab.click("Wednesday")
+  cross_off(tab, "Ivy")
+  tab.click("Start on Ivy")
+  tab.press_in("Start on Wednesday", "up")
+  expect games_left(tab) == "50 games left" and read_row(tab, 3) == "? ? 3rd Won ? Pip ?"
+}
+
+test "each square looks and says how it's out, down to the last game" {
+  tab = open_tab("/")
+  cross_off(tab, "Ben Fay Gus Pip 3 4 5 6 7 8 9 10")
+  tab.click(square("11 beats from Ivy"))
+  expect games_left(tab) == "1 game left" and tab.texts(role(:status)).has("1 game left")
+  expect tab.name_of(css(".square:not(.out)")) == "12 beats from Ivy, still in"
+  expect tab.name_of(css(".square.crossed")) == "11 beats from Ivy, crossed off"
+  expect tab.is_visible("12 beats from Ben, out with its start")
+  expect tab.is_visible("3 beats from Ivy, out with its length")
+  expect tab.is_visible("3 beats from Ben, out with its start and length")
+  cross_off(tab, "12")
+  expect games_left(tab) == "No games left" and tab.count(css(".square.out")) == 50
+}
+
+test "two tabs share one rough book" {
+  (one, other) = (open_tab("/"), open_tab("/"))
+  cross_off(one, "Gus")
+  other.click(square("5 beats from Ben"))
+  cross_off(one, "12")
+  expect games_left(one) == "35 games left" and games_left(other) == "35 games left"
+}
+
+test "crosses that were saved before there was a rough book open in it" {
+  tab = open_blank_tab()
+  tab.store(:local, "tables", `{"seniors 7":[{"beats":6,"crossed_off":[8,12]}]}`)
+  tab.visit(seniors_7)
+  expect tab.count(css(".loss")) == 0 and tab.value("Beats on Monday") == "6"
+  expect tab.texts(css(".length[aria-pressed=true]")) == ["8", "12"]
+  expect games_left(tab) == "64 games left"
+}
+
+test "the squares are one Tab stop, with arrows between them that stop at the edges" {
+  tab = open_tab("/")
+  tab.press_in("Cross off Ben", "tab")
+  for (key, game) in [
+    ("left", "3 beats from Ben"),
+    ("up", "3 beats from Ben"),
+    ("right", "4 beats from Ben"),
+    ("down", "4 beats from Fay"),
+    ("ctrl+end", "12 beats from Ivy"),
+    ("right", "12 beats from Ivy"),
+    ("down", "12 beats from Ivy"),
+    ("left", "11 beats from Ivy"),
+  ] {
+    tab.press(key)
+    expect tab.is_focused(square(game)) and tab.count(css(".square[tabindex='0']")) == 1
+  }
+
+  tab.press(each("enter", "space"))
+  expect tab.is_focused("11 beats from Ivy, crossed off")
+  tab.press("tab")
+  expect tab.is_focused("Hint")
+  tab.press("shift+tab")
+  expect tab.is_focused(square("11 beats from Ivy"))
+}
+
+test "a square keeps the focus as Undo turns the day, and a solved week's board takes it" {
+  tab = open_tab("/")
+  solve_monday(tab)
+  solve_tuesday(tab)
+  solve_wednesday(tab)
+  expect tab.count(css(".rough-book")) == 0
+  tab.click("Undo")
+  tab.click("Monday")
+  tab.press_in(square("5 beats from Gus"), "ctrl+z")
+  expect tab.is_visible("Wednesday’s gossip") and tab.is_focused(square("5 beats from Gus"))
+  for _ in 0..2 { tab.press("ctrl+shift+z") }
+  expect tab.count(css(".rough-book")) == 0 and tab.is_focused(css(".gossip"))
+}

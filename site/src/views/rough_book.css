@@ -1,0 +1,38 @@
+.heading { display: flex; flex-wrap: wrap; align-items: center; gap: 0.25rem 0.75rem; margin-bottom: 0.4rem; }
+h3 { margin: 0; font: 700 1.1rem var(--font-heading); }
+.games-left { margin-right: auto; color: var(--pen); font: italic 1.1rem var(--font-heading); }
+
+.games { display: grid; gap: 2px; }
+[role="row"] { display: grid; grid-template-columns: 2.6rem repeat(10, minmax(0, 1fr)); gap: 2px; }
+
+.games button {
+  display: block;
+  width: 100%;
+  height: 1.75rem;
+  min-height: 0;
+  padding: 0;
+  border: 1px solid var(--ruling);
+  border-radius: 4px;
+  background: #fff;
+  color: var(--ink);
+  font-size: 0.9rem;
+  font-weight: 700;
+  text-align: center;
+  outline-offset: -1px;
+}
+
+.games :is(.length, .starter) { background: #dcecf7; }
+
+.games [aria-pressed="true"] {
+  background: linear-gradient(to top left, transparent 47%, var(--pen-red) 49% 51%, transparent 53%);
+  color: var(--ink-faint);
+  font-weight: 400;
+}
+
+/* Any square that's out is shaded. One with a cross of its own shows that too. */
+.games .out { border-color: transparent; background: repeating-linear-gradient(135deg, #e9e1cb 0 4px, #cfc5aa 4px 5px); }
+.crossed::after { content: "✕"; color: var(--pen-red); font-size: 1.1rem; line-height: 1; }
+
+@media (hover: hover) {
+  .games button:hover { border-color: var(--pen); }
+}
