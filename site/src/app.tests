@@ -1,5 +1,5 @@
 import test_tabs { css, open_tab }
-import ./playing { fill, read_row, solve_monday }
+import ./playing { cross_off, fill, games_left, read_row, solve_monday, square }
 
 with test_tabs
 
@@ -88,7 +88,40 @@ test "each hint takes one step and says why, until the row is solved" {
   expect tab.count(css(".advice")) == 0
   tab.click("Hint")
   expect tab.texts(css(".advice")) == [
-    "Once Gus is out, the last beat has to land on Ben. So it can’t be 4, 5, 6, 8, 9, 10 or 12.",
+    "Dot says, “It started on whoever was out 2nd on Monday.” So it didn’t start on Fay, Gus, Pip or Ivy.",
+  ]
+  tab.click("Hint")
+  tab.click("Hint")
+  expect tab.texts(css(".advice"))
+    == ["Once Gus is out, the last beat has to land on Ben. So it can’t be 8."]
+}
+
+test "hints cross off starts, and then the lengths that have no game left" {
+  tab = open_tab("/?level=seniors&week=1")
+  for (left, advice) in [
+    (20, "So it didn’t start on Ada, Cal, Fay, Ivy, Joe or Mei."),
+    (6, "No game that’s left sends Fay out 1st with 3, 5, 6, 7, 8, 9 or 11 beats."),
+    (4, "So it can’t be 4."),
+    (2, "So it can’t be 12."),
+    (2, "Only one length is left: 10 beats."),
+  ] {
+    tab.click("Hint")
+    expect tab.has_text(css(".advice"), advice) and games_left(tab) == "{left} games left"
+  }
+}
+
+test "hints take back crosses on the answer's start and square, one each" {
+  tab = open_tab("/")
+  cross_off(tab, "Pip")
+  tab.click(square("4 beats from Pip"))
+  for left in [40, 49, 50] {
+    expect games_left(tab) == "{left} games left"
+    tab.click("Hint")
+  }
+
+  expect games_left(tab) == "25 games left"
+  expect tab.texts(css(".advice")) == [
+    "Ada says, “That rhyme had an even number of beats. I marched to it.” So it can’t be 3, 5, 7, 9 or 11.",
   ]
 }
 

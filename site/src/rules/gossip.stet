@@ -1,5 +1,5 @@
 // What the children can say about a game, and when it's true.
-import ./counting { Seat, Turn, seat_after }
+import ./counting { RingSize, Seat, Turn, seat_after }
 import ./game { Game }
 
 pub type LengthScrap =
@@ -33,7 +33,7 @@ pub type Scrap = length(LengthScrap) | start(StartScrap) | order(OrderScrap)
 pub fn Scrap.is_true(self, game: Game, yesterday: Game?) -> Bool {
   match self {
     :length(scrap) => scrap.is_true(game.beats, yesterday)
-    :start(scrap) => scrap.is_true(game, yesterday)
+    :start(scrap) => scrap.is_true(game.children, game.start, yesterday)
     :order(scrap) => scrap.is_true(game)
   }
 }
@@ -51,14 +51,13 @@ pub fn LengthScrap.is_true(self, beats: Int, yesterday: Game?) -> Bool {
   }
 }
 
-fn StartScrap.is_true(self, game: Game, yesterday: Game?) -> Bool {
+pub fn StartScrap.is_true(self, children: RingSize, start: Seat, yesterday: Game?) -> Bool {
   match self {
-    :not_on(seat) => game.start != seat
-    :beside(seat) => are_neighbors(game, game.start, seat)
-    :on_either(one, other) => game.start == one or game.start == other
-    :on_yesterdays_exit(turn) => yesterday is some(earlier) and earlier.turn_of(game.start) == turn
-    :among_yesterdays_first(count) =>
-      yesterday is some(earlier) and earlier.turn_of(game.start) < count
+    :not_on(seat) => start != seat
+    :beside(seat) => are_neighbors(children, start, seat)
+    :on_either(one, other) => start == one or start == other
+    :on_yesterdays_exit(turn) => yesterday is some(earlier) and earlier.turn_of(start) == turn
+    :among_yesterdays_first(count) => yesterday is some(earlier) and earlier.turn_of(start) < count
   }
 }
 
@@ -66,18 +65,19 @@ fn OrderScrap.is_true(self, game: Game) -> Bool {
   match self {
     :before(seat, other) => game.turn_of(seat) < game.turn_of(other)
     :straight_after(seat, other) => game.turn_of(seat) == game.turn_of(other) + 1
-    :outlasted_neighbors(seat) =>
-      game.order[..game.turn_of(seat)].count(other => are_neighbors(game, seat, other)) == 2
+    :outlasted_neighbors(seat) => game.order[..game.turn_of(seat)].count(
+      other => are_neighbors(game.children, seat, other)
+    ) == 2
     :among_first(seat, count) => game.turn_of(seat) < count
     :starter_out(turn) => game.turn_of(game.start) == turn
-    :side_by_side(turn) =>
-      turn + 1 < game.children and are_neighbors(game, game.order[turn], game.order[turn + 1])
+    :side_by_side(turn) => turn + 1 < game.children
+      and are_neighbors(game.children, game.order[turn], game.order[turn + 1])
   }
 }
 
 // Neighbors are those who stood side by side before anyone was out.
-fn are_neighbors(game: Game, one: Seat, other: Seat) -> Bool {
-  seat_after(game.children, one) == other or seat_after(game.children, other) == one
+fn are_neighbors(children: RingSize, one: Seat, other: Seat) -> Bool {
+  seat_after(children, one) == other or seat_after(children, other) == one
 }
 
 // Returns a scrap that tells any two different games apart, for when no livelier one has done so.

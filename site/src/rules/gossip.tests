@@ -8,7 +8,7 @@ fn lengths_that_fit(scrap: LengthScrap) -> List<Int> {
 }
 
 fn starts_that_fit(scrap: StartScrap) -> List<Int> {
-  [0, 1, 2, 3, 4].filter(start => scrap.is_true(play(5, start, 3), yesterday()))
+  [0, 1, 2, 3, 4].filter(start => Scrap.start(scrap).is_true(play(5, start, 3), yesterday()))
 }
 
 // Tries each seat or turn on a game whose order is 2, 0, 4, 1, 3.

@@ -1,6 +1,7 @@
 // Finds the next step towards solving a row.
 import ./brief { gets_beat, seat_along }
 import ./counting { Beats, Seat, Turn, all_lengths }
+import ./crosses { Cross }
 import ./day { Day, has_exits }
 import ./game { Game, all_games, one_exit_fixes_the_start, play, some_start_gives }
 import ./row { Row }
@@ -11,8 +12,10 @@ pub type Hint =
   | wrong_beats(Beats)
   | wrong_start(Seat)
   | wrong_exit(Seat, Turn)
-  | wrong_cross(Beats)
+  | wrong_cross(Cross)
   | against_gossip(scrap: Size, lengths: List<Beats>)
+  | against_starts(scrap: Size, starts: List<Seat>)
+  | against_crosses(List<Beats>)
   | against_exits(List<Beats>)
   | against_count(Game)
   | beats(Beats)
@@ -25,19 +28,30 @@ spec fn is_sound(hint: Hint, answer: Game) -> Bool {
     :wrong_beats(beats) => beats != answer.beats
     :wrong_start(seat) => seat != answer.start
     :wrong_exit(seat, turn) => answer.order.get(turn) != seat
-    :against_gossip(_, lengths) | :against_exits(lengths) => not lengths.has(answer.beats)
+    :against_gossip(_, lengths) | :against_crosses(lengths) | :against_exits(lengths) => not lengths.has(answer.beats)
+    :against_starts(_, starts) => not starts.has(answer.start)
     :against_count(game) => game.beats != answer.beats
-    :wrong_cross(beats) | :beats(beats) => beats == answer.beats
+    :wrong_cross(cross) => cross.rules_out(answer.start, answer.beats)
+    :beats(beats) => beats == answer.beats
     :start(seat) => seat == answer.start
     :exit(seat, turn) => answer.order.get(turn) == seat
   }
 }
 
 // What each of the sentences in words/advice.stet asks the player to believe.
-spec fn has_true_reason(hint: Hint, day: Day) -> Bool {
+spec fn has_true_reason(hint: Hint, day: Day, row: Row) -> Bool {
   match hint {
     :against_gossip(index, lengths) => day.gossip.get(index) is some(:length(scrap))
       and every beats in lengths { not scrap.is_true(beats, day.yesterday) }
+    :against_starts(index, starts) => day.gossip.get(index) is some(:start(scrap))
+      and every seat in starts { not scrap.is_true(day.answer.children, seat, day.yesterday) }
+    :against_crosses(lengths) => day.shown.first() is some(turn) and every game: Game {
+      if game.children == day.answer.children
+          and lengths.has(game.beats)
+          and game.order.get(turn) == day.answer.order.get(turn) {
+        row.is_out(game.start, game.beats)
+      }
+    }
     :against_exits(lengths) => day.shown == [0, 1]
       and every beats in lengths { not gives_second_exit(day.answer, beats) }
     :against_count(game) => is_forced_start(day, game)
@@ -73,11 +87,15 @@ spec fn is_due(hint: Hint, row: Row, answer: Game) -> Bool {
     :wrong_beats(beats) => row.beats == beats
     :wrong_start(seat) => row.start == seat
     :wrong_exit(seat, turn) => turn < row.exits.size and row.exits[turn] == seat
-    :wrong_cross(beats) => row.crosses.has(:length(beats))
-    :against_gossip(_, lengths) | :against_exits(lengths) => not lengths.is_empty()
+    :wrong_cross(cross) => row.crosses.has(cross)
+    :against_gossip(_, lengths) | :against_crosses(lengths) | :against_exits(lengths) => not lengths.is_empty()
       and every beats in lengths { not row.crosses.has(:length(beats)) }
+    :against_starts(_, starts) => row.beats is none
+      and not starts.is_empty()
+      and every seat in starts { seat < answer.children and not row.crosses.has(:start(seat)) }
     :against_count(game) => not row.crosses.has(:length(game.beats))
     :beats(beats) => row.beats is none
+      and (row.start is none or row.start == answer.start)
       and every other: Beats { row.crosses.has(:length(other)) == (other != beats) }
     :start(_) => row.start is none and row.beats == answer.beats
     :exit(_, turn) => row.start == answer.start
@@ -92,7 +110,7 @@ spec fn is_due(hint: Hint, row: Row, answer: Game) -> Bool {
 pub fn next_hint(day: Day, row: Row) -> Hint? {
   claim if result is some(hint) { is_sound(hint, day.answer) }
   claim if result is some(hint) { is_due(hint, row, day.answer) }
-  claim if result is some(hint) and day.has_foothold() { has_true_reason(hint, day) }
+  claim if result is some(hint) and day.has_foothold() { has_true_reason(hint, day, row) }
   claim if row.exits.size == day.answer.children {
     (result is none)
       == (row.start == day.answer.start
@@ -105,7 +123,7 @@ pub fn next_hint(day: Day, row: Row) -> Hint? {
     open = all_lengths.filter(beats => row.allows(beats))
     prove every beats: Beats { all_lengths.has(beats) }
     prove every beats: Beats { open.has(beats) != row.crosses.has(:length(beats)) }
-    return narrow_lengths(day, open)
+    return narrow_lengths(day, row, open)
   }
 
   proof start_is_forced(day, day.answer)
@@ -117,7 +135,8 @@ pub fn next_hint(day: Day, row: Row) -> Hint? {
 fn find_mistake(answer: Game, row: Row) -> Hint? {
   if row.beats is some(beats) and beats != answer.beats { return :wrong_beats(beats) }
   if row.start is some(seat) and seat != answer.start { return :wrong_start(seat) }
-  if row.crosses.has(:length(answer.beats)) { return :wrong_cross(answer.beats) }
+  on_answer: List<Cross> = [:length(answer.beats), :start(answer.start), :square(answer.start, answer.beats)]
+  if on_answer.first_where(cross => row.crosses.has(cross)) is some(cross) { return :wrong_cross(cross) }
   for turn, exit in row.exits {
     if exit is some(seat) and seat != answer.order[turn] { return :wrong_exit(seat, turn) }
   }
@@ -126,12 +145,14 @@ fn find_mistake(answer: Game, row: Row) -> Hint? {
 }
 
 // The easiest reasons to rule out one of the `open` lengths come first.
-fn narrow_lengths(day: Day, open: [Beats]) -> Hint {
+fn narrow_lengths(day: Day, row: Row, open: [Beats]) -> Hint {
   claim is_sound(result, day.answer)
-  claim if day.has_foothold() { has_true_reason(result, day) }
+  claim if day.has_foothold() { has_true_reason(result, day, row) }
   claim match result {
-    :against_gossip(_, lengths) | :against_exits(lengths) => not lengths.is_empty()
+    :against_gossip(_, lengths) | :against_crosses(lengths) | :against_exits(lengths) => not lengths.is_empty()
       and every beats in lengths { open.has(beats) }
+    :against_starts(_, starts) => not starts.is_empty()
+      and every seat in starts { seat < day.answer.children and not row.crosses.has(:start(seat)) }
     :against_count(game) => open.has(game.beats)
     :beats(beats) => every other in open { other == beats }
     else => false
@@ -142,6 +163,12 @@ fn narrow_lengths(day: Day, open: [Beats]) -> Hint {
     :length(about_length) = scrap else continue
     lengths = wrong.filter(beats => not about_length.is_true(beats, day.yesterday))
     if not lengths.is_empty() { return :against_gossip(index, lengths) }
+  }
+
+  if open.size > 1 {
+    if narrow_starts(day, row) is some(hint) { return hint }
+    emptied = lengths_with_no_game(day, row, wrong)
+    if not emptied.is_empty() { return :against_crosses(emptied) }
   }
 
   rivals = all_games(day.answer.children)
@@ -165,16 +192,38 @@ fn narrow_lengths(day: Day, open: [Beats]) -> Hint {
   if rivals.first() is some(rival) { :against_count(rival) } else { :beats(day.answer.beats) }
 }
 
+// Goes by the first scrap that's only about the start, and rules out one that isn't crossed off.
+fn narrow_starts(day: Day, row: Row) -> Hint? {
+  seats: List<Seat> = List.filled_by(day.answer.children, seat => seat)
+  open = seats.filter(seat => not row.crosses.has(:start(seat)))
+  for index, scrap in day.gossip {
+    :start(about_start) = scrap else continue
+    starts = open.filter(seat => not about_start.is_true(day.answer.children, seat, day.yesterday))
+    if not starts.is_empty() { return :against_starts(index, starts) }
+  }
+
+  none
+}
+
+// Returns those of some lengths whose only game with the earliest printed exit is out.
+fn lengths_with_no_game(day: Day, row: Row, lengths: [Beats]) -> List<Beats> {
+  turn = day.shown.first() else return []
+  left = all_games(day.answer.children)
+    .filter(game => has_exits(game, day.answer, [turn]) and not row.is_out(game.start, game.beats))
+  lengths.filter(beats => not left.any(game => game.beats == beats))
+}
+
 // Whether a row now has what a hint said that it would.
 spec fn is_done(hint: Hint, row: Row) -> Bool {
   match hint {
     :wrong_beats(beats) => row.crosses.has(:length(beats))
     :wrong_start(_) => row.start is none
     :wrong_exit(seat, _) => row.printed.has(seat) or not row.exits.has(seat)
-    :wrong_cross(beats) => not row.crosses.has(:length(beats))
-    :against_gossip(_, lengths) | :against_exits(lengths) => every beats in lengths {
+    :wrong_cross(cross) => not row.crosses.has(cross)
+    :against_gossip(_, lengths) | :against_crosses(lengths) | :against_exits(lengths) => every beats in lengths {
       row.crosses.has(:length(beats))
     }
+    :against_starts(_, starts) => every seat in starts { row.crosses.has(:start(seat)) }
     :against_count(game) => row.crosses.has(:length(game.beats))
     :beats(beats) => row.beats == beats
     :start(seat) => row.start == seat
@@ -191,9 +240,9 @@ spec fn does_no_harm(before: Row, after: Row, answer: Game) -> Bool {
   is_length_safe = after.beats == before.beats
     or after.beats == answer.beats
     or (after.beats is none and before.beats != answer.beats)
-  are_crosses_safe = every beats: Beats {
-    is_crossed = after.crosses.has(:length(beats))
-    is_crossed == before.crosses.has(:length(beats)) or is_crossed == (beats != answer.beats)
+  are_crosses_safe = every cross: Cross {
+    is_crossed = after.crosses.has(cross)
+    is_crossed == before.crosses.has(cross) or is_crossed != cross.rules_out(answer.start, answer.beats)
   }
 
   are_exits_safe = after.exits.size == before.exits.size and every turn, was in before.exits {
@@ -216,10 +265,11 @@ pub fn Hint.apply(self, edit row: Row) {
     :wrong_beats(beats) => row.cross_off(:length(beats))
     :wrong_start(_) => row.choose_start(none)
     :wrong_exit(seat, _) => row.rub_out(seat)
-    :wrong_cross(beats) => row.toggle_cross(:length(beats))
-    :against_gossip(_, lengths) | :against_exits(lengths) => for beats in lengths {
+    :wrong_cross(cross) => row.toggle_cross(cross)
+    :against_gossip(_, lengths) | :against_crosses(lengths) | :against_exits(lengths) => for beats in lengths {
       row.cross_off(:length(beats))
     }
+    :against_starts(_, starts) => for seat in starts { row.cross_off(:start(seat)) }
     :against_count(game) => row.cross_off(:length(game.beats))
     :beats(beats) => row.choose_beats(beats)
     :start(seat) => row.choose_start(seat)

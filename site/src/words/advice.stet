@@ -1,9 +1,11 @@
 // Gives the reason for a hint.
 import ../rules/counting { Beats }
+import ../rules/crosses { Cross }
 import ../rules/hints { Hint }
 import ../rules/puzzle { Puzzle }
 import ./names { ordinal }
 import ./quotes { cite }
+import ./squares { name_game }
 
 pub fn explain(hint: Hint, puzzle: Puzzle, today: Size) -> Text {
   day = puzzle.days[today]
@@ -14,9 +16,16 @@ pub fn explain(hint: Hint, puzzle: Puzzle, today: Size) -> Text {
     :wrong_start(seat) => "It didn’t start on {puzzle.name(seat)}, so that’s rubbed out."
     :wrong_exit(seat, turn) =>
       "{puzzle.name(seat)} wasn’t out {ordinal(turn)}, so that’s rubbed out."
-    :wrong_cross(beats) => "You crossed off {beats} too soon. Nothing rules it out."
+    :wrong_cross(cross) =>
+      "You crossed off {name_cross(puzzle, cross)} too soon. Nothing rules it out."
     :against_gossip(scrap, lengths) =>
       "{cite(puzzle, today, scrap)} So it can’t be {either(lengths)}."
+    :against_starts(scrap, starts) => {
+      starters = starts.map(seat => "{puzzle.name(seat)}")
+      "{cite(puzzle, today, scrap)} So it didn’t start on {any_of(starters)}."
+    }
+    :against_crosses(lengths) =>
+      "No game that’s left sends {printed_exit} with {either(lengths)} beats."
     :against_exits(lengths) => "Once {names[0]} is out, the last beat has to land on {names[1]}. So it can’t be {either(lengths)}."
     :against_count(game) => {
       scrap = day.scrap_against(game) else panic("only the answer fits the clues")
@@ -38,8 +47,17 @@ pub fn explain(hint: Hint, puzzle: Puzzle, today: Size) -> Text {
   }
 }
 
-fn either(lengths: [Beats]) -> Text {
-  words = lengths.map(beats => "{beats}")
+fn name_cross(puzzle: Puzzle, cross: Cross) -> Text {
+  match cross {
+    :length(beats) => "{beats}"
+    :start(seat) => "starting on {puzzle.name(seat)}"
+    :square(seat, beats) => name_game(puzzle, seat, beats)
+  }
+}
+
+fn either(lengths: [Beats]) -> Text { any_of(lengths.map(beats => "{beats}")) }
+
+fn any_of(words: [Text]) -> Text {
   last = words.size - 1
   if last == 0 { words[0] } else { "{words[..last].join(", ")} or {words[last]}" }
 }
