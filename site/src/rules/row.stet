@@ -71,6 +71,11 @@ pub fn Row.can_write(self, seat: Seat, turn: Turn) -> Bool {
   not @is_printed(seat) and @printed[turn] is none
 }
 
+// Whether an exit agrees with those that are printed.
+pub fn Row.can_be_out(self, seat: Seat, turn: Turn) -> Bool {
+  @printed[turn] == seat or @can_write(seat, turn)
+}
+
 spec fn Row.has_same_but_exits(self, other: Row) -> Bool {
   @printed == other.printed
     and @start == other.start

@@ -1,8 +1,9 @@
 // What the page says under the ring.
-import ../rules/counting { Turn, seat_of_beat }
+import ../rules/counting { Beats, Seat, Turn, seat_of_beat }
 import ../rules/puzzle { Puzzle }
 import ../rules/row { Row }
 import ../rules/scene { scene_at }
+import ../rules/trial { Trial }
 import ../rules/verdict { completed_game, judge }
 import ./names { ordinal, weekday }
 import ./quotes { cite }
@@ -25,6 +26,15 @@ pub fn caption(puzzle: Puzzle, today: Size, row: Row, turn: Turn) -> Text {
   }
 }
 
+pub fn trial_result(puzzle: Puzzle, trial: Trial) -> Text {
+  turn = trial.clash else return "That fits the table. Does it fit the gossip?"
+  tell_clash(puzzle, trial.game.beats, trial.game.order[turn], turn)
+}
+
+fn tell_clash(puzzle: Puzzle, beats: Beats, seat: Seat, turn: Turn) -> Text {
+  "Beat {beats} lands on {puzzle.name(seat)}, who wasn’t out {ordinal(turn)}."
+}
+
 fn prompt(puzzle: Puzzle, row: Row, turn: Turn) -> Text {
   if turn == puzzle.size - 1 { return "Pip wins, as ever. {whats_missing(row)}" }
 
@@ -34,8 +44,8 @@ fn prompt(puzzle: Puzzle, row: Row, turn: Turn) -> Text {
 
   if row.beats is some(beats) {
     last = seat_of_beat(puzzle.size, scene.out, first, beats)
-    if row.printed[turn] != last and not row.can_write(last, turn) {
-      clash = "Beat {beats} lands on {puzzle.name(last)}, who wasn’t out {ordinal(turn)}."
+    if not row.can_be_out(last, turn) {
+      clash = tell_clash(puzzle, beats, last, turn)
       return "{clash} Try another {if turn == 0 { "start or length" } else { "start, length or earlier exit" }}."
     }
   }

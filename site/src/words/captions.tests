@@ -1,4 +1,8 @@
+import ../rules/counting { all_lengths }
+import ../rules/levels { Level }
 import ../rules/samples { filled_row, sample_puzzle }
+import ../rules/setter { set_puzzle }
+import ./reader { Guess, count_out, places }
 
 test "a row that counts out properly is told the scrap that it breaks, and not one that it keeps" {
   expect caption(sample_puzzle(), 0, filled_row(1, 12, [2, 1, 0, 4]), 4)
@@ -22,4 +26,36 @@ test "an unfinished row is told what it lacks" {
   expect caption(sample_puzzle(), 0, row, 4) == "Pip wins, as ever. But the row still has a blank."
   row.choose_beats(none)
   expect caption(sample_puzzle(), 0, row, 4) == "Pip wins, as ever. But how many beats did it take?"
+}
+
+// Goes by names. `printed` has the name that the table gives for each place, or "?".
+fn follow_try(guess: Guess, printed: [Text]) -> (List<Text>, Text) {
+  for place, name in guess.order {
+    if printed[place] != name and (printed[place] != "?" or printed.has(name)) {
+      said = "Beat {guess.beats} lands on {name}, who wasn’t out {places[place]}."
+      return (guess.order[..=place], said)
+    }
+  }
+
+  (guess.order[..guess.order.size - 1], "That fits the table. Does it fit the gossip?")
+}
+
+test "every game that's tried stops where a player would stop it, and is told so" {
+  set_time_limit(120s)
+  level = each(Level.infants, Level.juniors, Level.seniors)
+  for week in 1..=12 {
+    puzzle = set_puzzle(level, week)
+    ring = puzzle.ring.map(child => "{child.label}")
+    for day in puzzle.days {
+      printed: List<Text> =
+        Row(day).printed.map(exit => if exit is some(seat) { ring[seat] } else { "?" })
+      for start, name in ring {
+        for beats in all_lengths {
+          trial = Trial(day, start, beats)
+          expect (trial.exits().map(seat => ring[seat]), trial_result(puzzle, trial))
+            == follow_try(count_out(ring, name, beats), printed)
+        }
+      }
+    }
+  }
 }
