@@ -61,3 +61,11 @@ pub fn cross_off(tab: BrowserTab, lines: Str) {
 }
 
 pub fn games_left(tab: BrowserTab) -> Text { tab.texts(css(".games-left")).join(" ") }
+
+pub fn try_game(tab: BrowserTab, game: Str) {
+  tab.click("Try a game")
+  tab.click(square(game))
+}
+
+// Reads the boxes above the ring.
+pub fn read_boxes(tab: BrowserTab) -> Text { tab.texts(css(".turn b")).join(" ") }

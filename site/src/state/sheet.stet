@@ -6,6 +6,7 @@ import ../rules/hints { next_hint }
 import ../rules/row { Row }
 import ../rules/scene { Scene, opening_turn, scene_at }
 import ../rules/setter { set_puzzle }
+import ../rules/trial { Trial }
 import ../rules/verdict { completed_game, judge }
 import ../words/advice { explain }
 import ../words/names { weekday }
@@ -42,13 +43,22 @@ pub live verdicts = List.filled_by(@rows.size, i => judge(@puzzle.days[i], @rows
 pub live verdict = @verdicts[@today]
 pub live last_turn: Turn = @puzzle.size - 1
 
-// While the hand is acting, the ring follows it.
-pub live shown_turn = show.frame?.beat.turn else @turn
+// While the hand is acting, the ring follows it. A try then stays where it stopped.
+pub live shown_turn = show.frame?.beat.turn else show.trial?.last_turn() else @turn
 
 pub live scene = if show.frame is some(frame) {
   Scene { out: frame.game.order[..frame.beat.turn] }
+} else if show.trial is some(trial) {
+  Scene { out: trial.exits() }
 } else {
   scene_at(@puzzle.size, @row, @turn)
+}
+
+// The exits that are written in and above the ring. A try shows its own, as they happen.
+pub live shown_exits: List<Seat?> = if show.trial is none {
+  @row.exits
+} else {
+  List.filled_by(@puzzle.size, exit => @scene.out.get(exit))
 }
 
 pub live next_unsolved = @verdicts.find_where(it => it is not :solved)
@@ -71,6 +81,15 @@ task follow_other_tabs {
   @rows = saved
   @history.clear()
   look_afresh()
+}
+
+// This is the one change to the work that leaves a try on show.
+task cross_off_failed_try {
+  restart on show.result
+
+  if show.result is some(trial) and trial.clash is not none {
+    record(it => it.cross_off(:square(trial.game.start, trial.game.beats)))
+  }
 }
 
 pub fn open(chosen: Choice) {
@@ -148,6 +167,10 @@ pub fn finish_picking() { @picking = none }
 
 pub fn toggle_cross(cross: Cross) { change(it => it.toggle_cross(cross)) }
 
+pub fn try_game(start: Seat, beats: Beats) {
+  if not @row.is_out(start, beats) { show.try_out(Trial(@day, start, beats)) }
+}
+
 pub fn clear_row() {
   blank = Row(@day)
   change(it => it = blank)
@@ -167,14 +190,18 @@ pub fn take_hint() {
 }
 
 fn change(make_change: fn(edit Row)) {
-  finish_picking()
-  @advice = none
   show.stop()
   was_solved = @verdict is :solved
+  record(make_change)
+  if @verdict is :solved and not was_solved { act_out() }
+}
+
+fn record(make_change: fn(edit Row)) {
+  finish_picking()
+  @advice = none
   index = @today
   @history.change(edit @rows, it => make_change(edit it[index]))
   satchel.save_rows(@choice, @rows)
-  if @verdict is :solved and not was_solved { act_out() }
 }
 
 pub fn undo_change() {

@@ -2,12 +2,19 @@
 import ../rules/counting { Turn }
 import ../rules/game { Game }
 import ../rules/script { Beat, script }
+import ../rules/trial { Trial }
 import ./voice
 
 pub data Frame { game: Game, beat: Beat }
 
 // This is none unless a game is being acted out.
 pub var frame: Frame? = none
+
+// The game that's being tried, which stays on show after the hand has finished.
+pub var trial: Trial? = none
+
+// This is the trial once the hand has reached its last beat, or has skipped there.
+pub live result = if @trial is some(trial) and is_at_end(@frame, trial) { trial } else { none }
 
 const last_beat_pause = 900ms
 
@@ -25,9 +32,25 @@ pub action start(game: Game, last_turn: Turn) {
   @frame = none
 }
 
-pub fn stop() {
+pub fn try_out(tried: Trial) {
+  @trial = tried
+  start(tried.game, tried.last_turn())
+}
+
+fn is_at_end(playing: Frame?, tried: Trial) -> Bool {
+  beat = playing?.beat else return true
+  beat.turn == tried.exits().size - 1 and beat.number == tried.game.beats
+}
+
+pub fn skip() {
   start.stop()
   @frame = none
+}
+
+// Unlike skipping, this puts a trial away, whether or not it has come to a result.
+pub fn stop() {
+  skip()
+  @trial = none
 }
 
 // Children gabble a rhyme once everyone has heard it.

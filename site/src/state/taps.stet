@@ -3,10 +3,11 @@ import ../rules/counting { Seat }
 import ./sheet
 import ./show
 
-pub live is_choosing_start = sheet.shown_turn == 0 and sheet.row.start is none
+pub live is_choosing_start = show.trial is none and sheet.shown_turn == 0 and sheet.row.start is none
 
-// A stray tap mustn't cut the show short, or spoil a row that's solved.
+// A stray tap mustn't cut the show short, end a try, or spoil a row that's solved.
 pub fn can_tap(seat: Seat) -> Bool {
+  if show.trial is not none { return false }
   if @is_choosing_start { return true }
   turn = sheet.shown_turn
   if show.frame is not none or turn == sheet.last_turn or sheet.scene.out.has(seat) { return false }

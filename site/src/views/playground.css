@@ -16,16 +16,17 @@
   outline-color: var(--chalk-blue);
 }
 
-.turn:hover { background: #ffffff14; }
+.turn:hover:enabled { background: #ffffff14; }
 .turn small { color: var(--chalk-faint); font-size: 0.72rem; }
 .turn.written { color: var(--chalk-blue); }
+.turn.tried { color: var(--chalk-pink); opacity: 1; cursor: default; }
 .turn[aria-pressed="true"] { border: 2px solid var(--chalk-yellow); }
 
 .words { min-height: 3.4rem; align-content: center; }
 .words p { font: 1.2rem / 1.3 var(--font-heading); text-wrap: balance; }
 .rhyme span { color: var(--chalk-faint); font-size: 1.3rem; font-style: italic; }
 .rhyme .now { color: var(--chalk-yellow); text-decoration: underline 3px; text-underline-offset: 5px; }
-.buttons { display: flex; flex-wrap: wrap; justify-content: center; gap: 0.6rem; }
+.buttons { display: flex; flex-wrap: wrap; justify-content: center; gap: 0.6rem; outline: none; }
 
 .slip {
   display: grid;

@@ -1,18 +1,22 @@
 // The ring, with the day's exits in order and a line that says what's going on.
 import icons { Icon }
 import ../rules/counting { Turn }
+import ../rules/trial { Trial }
 import ../state/sheet
 import ../state/show
 import ../state/voice
-import ../words/captions { caption }
+import ../words/captions { caption, trial_result }
 import ../words/names { ordinal, weekday }
 import ../words/rhymes { rhyme }
+import ../words/squares { name_game }
 import ./cells { BeatsCell, StartCell }
 import ./ring { Ring }
+import ./rough_book { square_id }
 
 pub view Playground() {
   task bring_show_into_view {
     run while show.frame is not none
+    restart on show.trial
 
     Window.scroll_into_view("playground")
   }
@@ -24,7 +28,8 @@ pub view Playground() {
     </div>
     <Ring/>
     <Caption/>
-    <div class="buttons">
+    // This takes the focus if one of a try's buttons goes by itself.
+    <div class="buttons" role="group" aria-label="The show" tabindex="-1">
       <button
         class="chalk icon"
         aria-label="Sound"
@@ -34,7 +39,7 @@ pub view Playground() {
       >
         <Icon name={if voice.is_on { icons.volume_2 } else { icons.volume_x }}/>
       </button>
-      <ActButton/>
+      if show.trial is some(trial) { <TrialButtons trial={trial}/> } else { <ActButton/> }
       if sheet.verdict is :solved { <OnwardButton/> }
     </div>
   </section>
@@ -50,7 +55,8 @@ view CountSlip() {
   </div>
 }
 
-// A screen reader hears the verdict at once, and isn't made to listen to every beat.
+// A screen reader hears the verdict at once, and isn't made to listen to every beat. A try's result
+// waits for the hand, since one that's cut short has none.
 view Caption() {
   <div class="words">
     if show.frame is some(frame) {
@@ -62,7 +68,13 @@ view Caption() {
       </p>
     }
     <p class="caption" class.sr-only={show.frame is not none} role="status">
-      {caption(sheet.puzzle, sheet.today, sheet.row, sheet.shown_turn)}
+      if show.result is some(trial) {
+        {trial_result(sheet.puzzle, trial)}
+      } else if show.trial is some(trial) {
+        "Trying {name_game(sheet.puzzle, trial.game.start, trial.game.beats)}."
+      } else {
+        {caption(sheet.puzzle, sheet.today, sheet.row, sheet.shown_turn)}
+      }
     </p>
   </div>
 }
@@ -80,6 +92,23 @@ view ActButton() {
   </button>
 }
 
+view TrialButtons(trial: Trial) {
+  fn skip() {
+    show.skip()
+    Window.focus("put-away")
+  }
+
+  fn put_away() {
+    Window.focus(square_id(trial.game.start, trial.game.beats))
+    show.stop()
+  }
+
+  if show.frame is not none {
+    <button class="chalk" on.click={skip()}><Icon name={icons.skip_forward}/>"Skip"</button>
+  }
+  <button id="put-away" class="chalk" on.click={put_away()}>"Put it away"</button>
+}
+
 view OnwardButton() {
   if sheet.next_unsolved is some(day) {
     <button class="chalk bright" on.click={sheet.turn_to(day)}>"On to {weekday(day)}"</button>
@@ -88,17 +117,22 @@ view OnwardButton() {
   }
 }
 
+// In a try, it only shows an exit. That isn't in the table, so a screen reader is given it here.
 view TurnButton(turn: Turn) {
+  live is_trying = show.trial is not none
+
   <button
     class="plain turn"
     class.written={sheet.row.printed[turn] is none}
-    aria-label="{ordinal(turn)} count"
+    class.tried={@is_trying}
+    aria-label={if not @is_trying { "{ordinal(turn)} count" }}
+    disabled={@is_trying}
     aria-pressed={turn == sheet.shown_turn}
     on.click={sheet.look_at(turn)}
   >
     <small>"{ordinal(turn)} out"</small>
     <b>
-      if sheet.row.exits[turn] is some(seat) { {sheet.puzzle.name(seat)} } else { "?" }
+      if sheet.shown_exits[turn] is some(seat) { {sheet.puzzle.name(seat)} } else { "?" }
     </b>
   </button>
 }

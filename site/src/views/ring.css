@@ -10,6 +10,7 @@
 .line { fill: none; stroke: var(--chalk); stroke-width: 3; stroke-linecap: round; stroke-linejoin: round; opacity: 0.45; }
 .retraced { stroke-width: 2; stroke-dasharray: 90 14 30 40 160 22; opacity: 0.25; }
 .unknown { fill: var(--chalk); font: italic 110px var(--font-heading); text-anchor: middle; opacity: 0.25; }
+.trying { fill: var(--chalk-pink); font: italic 21px var(--font-heading); }
 
 .player { outline: none; cursor: pointer; transition: translate 0.45s ease-in-out; }
 

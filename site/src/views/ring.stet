@@ -6,6 +6,7 @@ import ../state/sheet
 import ../state/show
 import ../state/taps
 import ../words/names { ordinal }
+import ../words/squares { name_game }
 import ./figures { Figure, Mood }
 
 // These are distances from the middle of the ring.
@@ -27,10 +28,18 @@ pub view Ring() {
     }
     if show.frame is some(frame) {
       <Hand seats_turned={frame.beat.seats_turned} is_reaching={true}/>
+    } else if show.trial is some(trial) and trial.clash is some(turn) {
+      <Hand seats_turned={trial.game.order[turn]} is_reaching={true}/>
     } else if sheet.scene.first_beat is some(seat) {
       <Hand seats_turned={seat} is_reaching={false}/>
     } else if sheet.shown_turn < sheet.last_turn {
       <text class="unknown" y="36" aria-hidden="true">"?"</text>
+    }
+    if show.trial is some(trial) {
+      <text class="trying" x="-266" y="-240">
+        "Trying"
+        <tspan x="-266" dy="24">{name_game(sheet.puzzle, trial.game.start, trial.game.beats)}</tspan>
+      </text>
     }
     for seat in 0..sheet.puzzle.size { <Player seat={seat}/> }
   </svg>
@@ -47,7 +56,7 @@ fn place(seat: Seat, radius: F64) -> (F64, F64) {
 view Player(seat: Seat) {
   live child = sheet.puzzle.ring[seat]
   live is_out = sheet.scene.out.has(seat)
-  live is_winner = not @is_out and sheet.scene.out.size == sheet.last_turn
+  live is_winner = not @is_out and sheet.shown_turn == sheet.last_turn and sheet.scene.out.size == sheet.last_turn
   live is_pointed_at = show.frame?.beat.seat == seat
   live is_caught = @is_pointed_at and show.frame?.beat.number == show.frame?.game.beats
   live mood: Mood = if @is_out {
@@ -85,7 +94,7 @@ view Player(seat: Seat) {
         <path class="crown" d="M-13 -14L-17 -33L-7 -25L0 -37L7 -25L17 -33L13 -14Z"/>
       }
     </g>
-    if @is_out and sheet.row.turn_of(seat) is some(turn) {
+    if @is_out and sheet.shown_exits.find(seat) is some(turn) {
       <text class="exit" x={if @at.0 < 0.0 { -31 } else { 31 }} y="-26">
         {ordinal(turn)}
       </text>

@@ -2,6 +2,10 @@
 h3 { margin: 0; font: 700 1.1rem var(--font-heading); }
 .games-left { margin-right: auto; color: var(--pen); font: italic 1.1rem var(--font-heading); }
 
+.tools { display: flex; overflow: hidden; border: 2px solid var(--pen); border-radius: 6px; }
+.tools button { padding: 0.2rem 0.55rem; border-radius: 0; color: var(--pen); font-size: 0.9rem; font-weight: 700; outline-offset: -4px; }
+.tools [aria-pressed="true"] { background: var(--pen); color: #fff; outline-color: #fff; }
+
 .games { display: grid; gap: 2px; }
 [role="row"] { display: grid; grid-template-columns: 2.6rem repeat(10, minmax(0, 1fr)); gap: 2px; }
 
@@ -32,7 +36,9 @@ h3 { margin: 0; font: 700 1.1rem var(--font-heading); }
 /* Any square that's out is shaded. One with a cross of its own shows that too. */
 .games .out { border-color: transparent; background: repeating-linear-gradient(135deg, #e9e1cb 0 4px, #cfc5aa 4px 5px); }
 .crossed::after { content: "✕"; color: var(--pen-red); font-size: 1.1rem; line-height: 1; }
+.games [aria-current] { box-shadow: inset 0 0 0 3px #e8b400; }
+.games [aria-disabled="true"] { opacity: 1; cursor: default; }
 
 @media (hover: hover) {
-  .games button:hover { border-color: var(--pen); }
+  .games button:not([aria-disabled="true"]):hover { border-color: var(--pen); }
 }

@@ -3,27 +3,47 @@ import extra/data_table/cells { Cell }
 import ../rules/counting { Beats, Seat, all_lengths, fewest_beats }
 import ../rules/crosses { Cross }
 import ../state/sheet
+import ../state/show
 import ../words/squares { describe_square, games_left }
 
+// What a press on a square does. Each also has a letter, which works whichever is picked.
+table Tool | label: Str     | letter: Str {
+  cross    | "Cross off"    | "x"
+  trial    | "Try a game"   | "t"
+}
+
 pub view RoughBook() {
+  var tool = Tool.cross
+
   // The one square that Tab stops at.
   var cursor = Cell { line: 0, column: 0 }
 
   fn press(event: KeyEvent) {
     if event.alt { return }
-    move = cells.move_for(event.key, event.ctrl or event.meta, false) else return
-    last = Cell { line: sheet.puzzle.size - 1, column: all_lengths.size - 1 }
-    @cursor = @cursor.after(move, last, sheet.puzzle.size)
-    Window.focus(square_id(@cursor.line, all_lengths[@cursor.column]))
-    event.prevent_default()
+    is_jump = event.ctrl or event.meta
+    if cells.move_for(event.key, is_jump, false) is some(move) {
+      last = Cell { line: sheet.puzzle.size - 1, column: all_lengths.size - 1 }
+      @cursor = @cursor.after(move, last, sheet.puzzle.size)
+      Window.focus(square_id(@cursor.line, all_lengths[@cursor.column]))
+      event.prevent_default()
+    } else if not is_jump and not event.repeat {
+      lettered = Tool.all.first_where(it => it.letter == event.key.lower_ascii()) else return
+      lettered.use_on(@cursor.line, all_lengths[@cursor.column])
+      event.prevent_default()
+    }
   }
 
   <div class="rough-book">
     <div class="heading">
       <h3>"Rough book"</h3>
       <p class="games-left" role="status">{games_left(sheet.row)}</p>
+      <div class="tools" role="group" aria-label="What a square does">
+        for choice in Tool.all {
+          <button class="plain" aria-pressed={choice == @tool} on.click={@tool = choice}>{choice.label}</button>
+        }
+      </div>
     </div>
-    <div class="games" role="grid" aria-label="Rough book">
+    <div class="games" role="grid" aria-label="Rough book: {@tool.label}">
       <div role="row">
         <div role="columnheader"><span class="sr-only">"Start"</span></div>
         for beats in all_lengths {
@@ -44,6 +64,7 @@ pub view RoughBook() {
               <Square
                 start={seat}
                 beats={beats}
+                tool={@tool}
                 tabindex={if cell == @cursor { 0 } else { -1 }}
                 on.focus={@cursor = cell}
                 on.keydown={press(event)}
@@ -56,7 +77,14 @@ pub view RoughBook() {
   </div>
 }
 
-fn square_id(start: Seat, beats: Beats) -> HtmlName { "square-{start}-{beats}" }
+fn Tool.use_on(self, start: Seat, beats: Beats) {
+  match self {
+    :cross => sheet.toggle_cross(:square(start, beats))
+    :trial => sheet.try_game(start, beats)
+  }
+}
+
+pub fn square_id(start: Seat, beats: Beats) -> HtmlName { "square-{start}-{beats}" }
 
 // The heading of a line of squares, which crosses off the whole line.
 view LineButton(label: Str, cross: Cross, ...button) {
@@ -71,14 +99,19 @@ view LineButton(label: Str, cross: Cross, ...button) {
   </button>
 }
 
-view Square(start: Seat, beats: Beats, ...button) {
+view Square(start: Seat, beats: Beats, tool: Tool, ...button) {
+  live is_out = sheet.row.is_out(start, beats)
+  live is_tried = show.trial is some(trial) and trial.game.start == start and trial.game.beats == beats
+
   <button
     id={square_id(start, beats)}
     class="plain square"
-    class.out={sheet.row.is_out(start, beats)}
+    class.out={@is_out}
     class.crossed={sheet.row.crosses.has(:square(start, beats))}
     aria-label={describe_square(sheet.puzzle, sheet.row, start, beats)}
-    on.click={sheet.toggle_cross(:square(start, beats))}
+    aria-current={if @is_tried { "true" }}
+    aria-disabled={tool == :trial and @is_out}
+    on.click={tool.use_on(start, beats)}
     ...
   ></button>
 }

@@ -1,0 +1,193 @@
+// Seniors week 7 has Ada, Dot, Eli, Gus, Ivy, Joe, Mei and Pip, and on Monday Ivy is printed 1st.
+import test_tabs { BrowserTab, css, open_tab, role, wait }
+import ./playing {
+  cross_off, fill, games_left, read_boxes, read_caption, read_row, square, try_game,
+}
+import ./playing { solve_monday }
+import ./words/reader { chant }
+
+with test_tabs
+
+const seniors_7 = "/?level=seniors&week=7"
+const fits = "That fits the table. Does it fit the gossip?"
+
+fn is_trying(tab: BrowserTab) -> Bool { tab.is_visible("Put it away") }
+
+test "a try stops at the first exit that can't agree with the table, and is crossed off" {
+  set_time_limit(120s)
+  tab = open_tab(seniors_7)
+  fill(tab, "Monday", "Ada 2nd")
+  try_game(tab, "8 beats from Joe")
+  wait(1m)
+  expect read_boxes(tab) == "Ivy Joe Pip ? ? ? ?"
+  expect tab.texts(css(".player.out text")) == ["Ivy", "1st", "Joe", "2nd", "Pip", "3rd"]
+  expect tab.texts(role(:status)).has("Beat 8 lands on Pip, who wasn’t out 3rd.")
+  expect games_left(tab) == "79 games left" and read_row(tab, 1) == "2nd ? ? ? 1st ? ? Won ? ?"
+
+  try_game(tab, "4 beats from Ada")
+  wait(1m)
+  expect read_caption(tab) == "Beat 4 lands on Gus, who wasn’t out 1st."
+  expect games_left(tab) == "78 games left" and read_boxes(tab) == "Gus ? ? ? ? ? ?"
+
+  tab.click("Tuesday")
+  try_game(tab, "5 beats from Ada")
+  wait(1m)
+  expect read_caption(tab) == "Beat 5 lands on Ivy, who wasn’t out 1st."
+  tab.reload()
+  expect games_left(tab) == "78 games left" and not is_trying(tab)
+}
+
+test "a try that's left crosses off nothing, and one that's skipped can be undone" {
+  set_time_limit(120s)
+  tab = open_tab(seniors_7)
+  try_game(tab, "4 beats from Dot")
+  wait(2200ms)
+  expect read_boxes(tab) == "Ivy ? ? ? ? ? ?"
+  tab.click("Tuesday")
+  wait(1m)
+  expect games_left(tab) == "80 games left"
+  tab.click("Monday")
+  expect games_left(tab) == "80 games left" and not is_trying(tab)
+
+  try_game(tab, "4 beats from Dot")
+  tab.click("Skip")
+  expect read_caption(tab) == "Beat 4 lands on Pip, who wasn’t out 7th."
+  expect games_left(tab) == "79 games left" and tab.count(css(".winner")) == 0
+  expect not tab.is_visible("Write it in")
+  tab.click("Undo")
+  expect games_left(tab) == "80 games left" and not is_trying(tab)
+  expect read_boxes(tab) == "Ivy ? ? ? ? ? ?" and tab.texts(css(".player.out .name")) == ["Ivy"]
+}
+
+test "the hand counts a try from a full ring, whatever is written, and writes nothing" {
+  set_time_limit(120s)
+  tab = open_tab("/")
+  fill(tab, "Monday", each("Ben 2nd", "Ivy 2nd, Ben 3rd, Gus 4th, Start Ben, Beats 9"))
+  saved = tab.stored(:local, "tables")
+  try_game(tab, "5 beats from Gus")
+  expect tab.count(css(".player.out")) == 0 and read_boxes(tab) == "? ? ? ?"
+  expect read_caption(tab) == "Trying 5 beats from Gus."
+  var named = List<Text>()
+  while tab.is_visible("Skip") {
+    name = tab.texts(css(".pointed_at .name"))[0]
+    if named.last() != name { named.push(name) }
+    wait(200ms)
+  }
+
+  expect named == chant(["Ben", "Fay", "Gus", "Pip", "Ivy"], "Gus", 5)
+  expect read_caption(tab) == fits and read_boxes(tab) == "Fay Gus Ivy Ben"
+  expect tab.texts(css(".winner .name")) == ["Pip"] and tab.stored(:local, "tables") == saved
+}
+
+test "the square is crossed off just as the hand gets there, and blanks a row that names it" {
+  tab = open_tab("/")
+  fill(tab, "Monday", "Ivy 2nd, Start Ben, Beats 3")
+  try_game(tab, "3 beats from Ben")
+  wait(700ms)
+  expect games_left(tab) == "50 games left"
+  wait(200ms)
+  expect games_left(tab) == "49 games left" and tab.texts(css(".pointed_at .name")) == ["Gus"]
+  expect read_row(tab, 1) == "? 1st ? Won 2nd ? ?"
+  wait(1m)
+  expect read_caption(tab) == "Beat 3 lands on Gus, who wasn’t out 1st."
+  tab.click("Undo")
+  expect games_left(tab) == "50 games left" and read_row(tab, 1) == "? 1st ? Won 2nd Ben 3"
+}
+
+type Ending = put_away | pick | cross | hint | rub_out | undo | other_tab | other_day | other_week
+
+test "whatever ends a try takes it from the ring, and one that's cut short crosses off nothing" {
+  set_time_limit(120s)
+  tab = open_tab("/")
+  fill(tab, "Monday", "Ben 2nd")
+  try_game(tab, "3 beats from Ben")
+  is_cut_short = each(true, false)
+  wait(if is_cut_short { 700ms } else { 1m })
+  expect is_trying(tab)
+  ending = Ending.all[each(0..Ending.all.size)]
+  match ending {
+    :put_away => tab.click("Put it away")
+    :pick => fill(tab, "Monday", "Gus 3rd")
+    :cross => cross_off(tab, "12")
+    :hint => tab.click("Hint")
+    :rub_out => tab.click("Rub out this row")
+    :undo => tab.click("Undo")
+    :other_tab => fill(open_tab("/"), "Wednesday", "Beats 5")
+    :other_day => for day in ["Tuesday", "Monday"] { tab.click(day) }
+    :other_week => for way in ["Next week", "Previous week"] { tab.click(way) }
+  }
+
+  expect not is_trying(tab) and tab.count(css(".pointed_at")) == 0
+  wait(1m)
+  expect read_boxes(tab).starts_with("Fay")
+  expect tab.count(css(".square.crossed"))
+    == if is_cut_short or ending is :rub_out | :undo { 0 } else { 1 }
+}
+
+test "another try cuts the first short, but a game that's out can't be tried" {
+  tab = open_tab("/")
+  cross_off(tab, "Ivy 12")
+  try_game(tab, "3 beats from Ben")
+  wait(700ms)
+  try_game(tab, "3 beats from Fay")
+  for game in ["3 beats from Ivy", "12 beats from Ben"] {
+    expect tab.attribute(square(game), "aria-disabled") == "true"
+    tab.press_in(square(game), each("enter", "t"))
+  }
+
+  wait(1m)
+  expect read_caption(tab) == "Beat 3 lands on Pip, who wasn’t out 1st."
+  expect tab.name_of(css(".square.crossed")) == "3 beats from Fay, crossed off"
+  tab.press_in(square("3 beats from Fay"), "t")
+  expect not tab.is_visible("Skip")
+}
+
+test "nothing in the ring can be pressed during a try, even where a tap would choose the start" {
+  tab = open_tab("/")
+  tab.click("Wednesday")
+  try_game(tab, "3 beats from Ben")
+  if each(true, false) { wait(1m) }
+  before = tab.screen()
+  for name in tab.texts(css(".player .name")) {
+    expect tab.attribute("Count out {name}", "aria-disabled") == "true"
+    tab.press_in("Count out {name}", "enter")
+  }
+
+  expect tab.screen() == before and tab.count(css(".turn:disabled")) == 4
+}
+
+test "a try takes over from a solved row's show, and leaves the row solved" {
+  tab = open_tab("/")
+  solve_monday(tab)
+  try_game(tab, "3 beats from Ben")
+  wait(1m)
+  expect read_boxes(tab) == "Gus ? ? ?" and games_left(tab) == "49 games left"
+  tab.click("Put it away")
+  expect read_caption(tab) == "Monday is solved! It was rigged with 4 beats from Pip."
+}
+
+test "keys can cross off and try, and the focus comes back to the square" {
+  tab = open_tab("/")
+  tab.press_in(square("3 beats from Ben"), "x")
+  expect tab.is_focused("3 beats from Ben, crossed off")
+  tab.press("right")
+  tab.press("t")
+  wait(1m)
+  expect tab.is_focused("4 beats from Ben, crossed off")
+  tab.press("down")
+  tab.press("t")
+  tab.press_in("Skip", "enter")
+  expect tab.is_focused("Put it away")
+  tab.press("enter")
+  expect tab.is_focused("4 beats from Fay, crossed off")
+}
+
+test "the focus stays by the ring if a try's button goes by itself" {
+  tab = open_tab("/")
+  try_game(tab, "3 beats from Ben")
+  tab.focus("Skip")
+  wait(1m)
+  expect tab.is_focused(css(".buttons"))
+  tab.press_in("Put it away", "ctrl+z")
+  expect tab.is_focused(css(".buttons")) and not is_trying(tab)
+}
