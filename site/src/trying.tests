@@ -3,7 +3,7 @@ import test_tabs { BrowserTab, css, open_tab, role, wait }
 import ./playing {
   cross_off, fill, games_left, read_boxes, read_caption, read_row, square, try_game,
 }
-import ./playing { solve_monday }
+import ./playing { solve_monday, solve_tuesday }
 import ./words/reader { chant }
 
 with test_tabs
@@ -190,4 +190,49 @@ test "the focus stays by the ring if a try's button goes by itself" {
   expect tab.is_focused(css(".buttons"))
   tab.press_in("Put it away", "ctrl+z")
   expect tab.is_focused(css(".buttons")) and not is_trying(tab)
+}
+
+test "a game that fits the table is written in as one step, and marked without a second show" {
+  set_time_limit(120s)
+  tab = open_tab("/?level=seniors&week=1")
+  try_game(tab, "7 beats from Joe")
+  expect not tab.is_visible("Write it in")
+  wait(1m)
+  expect read_boxes(tab) == "Fay Eli Ivy Mei Cal Joe Ada"
+  expect read_caption(tab) == fits and games_left(tab) == "80 games left"
+  tab.click("Write it in")
+  expect read_caption(tab)
+    == "That counts out properly, but Cal says, “It started on someone right next to me.”"
+  joes_game = "7th Won 5th 2nd 1st 3rd 6th 4th Joe 7"
+  expect read_row(tab, 1) == joes_game
+
+  try_game(tab, "10 beats from Eli")
+  tab.click("Skip")
+  tab.click("Write it in")
+  expect read_caption(tab) == "Monday is solved! It was rigged with 10 beats from Eli."
+  expect read_boxes(tab) == "Fay Mei Eli Cal Joe Ada Ivy"
+  expect not tab.is_visible("Skip") and not is_trying(tab) and tab.count(css(".hand")) == 0
+  tab.click("Undo")
+  expect read_row(tab, 1) == joes_game
+}
+
+test "a solved row isn't offered a game to write in" {
+  tab = open_tab("/")
+  solve_monday(tab)
+  try_game(tab, each("4 beats from Pip", "5 beats from Gus"))
+  wait(1m)
+  expect read_caption(tab) == fits and not tab.is_visible("Write it in")
+}
+
+test "writing in the week's last game keeps the focus, and the work" {
+  tab = open_tab("/")
+  solve_monday(tab)
+  solve_tuesday(tab)
+  tab.click("Wednesday")
+  tab.press_in(square("8 beats from Pip"), "t")
+  wait(1m)
+  tab.press_in("Write it in", "enter")
+  expect tab.is_visible("Caught out!") and tab.is_focused("Act it out")
+  tab.reload()
+  expect tab.is_visible("Caught out!")
 }

@@ -1,5 +1,6 @@
 // A game that the player tries out against the table, without writing it down.
 import ./counting { Beats, Seat, Turn }
+import ./crosses { Cross }
 import ./day { Day }
 import ./game { Game, play }
 import ./row { Row }
@@ -42,4 +43,23 @@ pub fn Trial.last_turn(self) -> Turn { @clash else (@game.children - 1) }
 // Returns those who have gone out by the time that it stops.
 pub fn Trial.exits(self) -> List<Seat> {
   @game.order[..if @clash is some(turn) { turn + 1 } else { @game.children - 1 }]
+}
+
+// Puts a game that fits the table in its day's row, in place of whatever was written there.
+pub fn Trial.write_in(self, edit row: Row) {
+  require row.exits.size == @game.children
+  claim row.printed == old row.printed and row.start == @game.start and row.beats == @game.beats
+  claim every day: Day {
+    if row.is_printed_for(day) and every turn, seat in @game.order { can_agree(day, seat, turn) } {
+      every turn, seat in @game.order { row.exits[turn] == seat }
+    }
+  }
+
+  // It makes no cross, and takes back none but those on its own game.
+  claim every cross: Cross {
+    row.crosses.has(cross) == ((old row.crosses).has(cross) and not cross.rules_out(@game.start, @game.beats))
+  }
+
+  for turn, seat in @game.order { row.write(seat, turn) }
+  row.choose(@game.start, @game.beats)
 }

@@ -171,6 +171,12 @@ pub fn try_game(start: Seat, beats: Beats) {
   if not @row.is_out(start, beats) { show.try_out(Trial(@day, start, beats)) }
 }
 
+// The hand has just acted this game out, so it doesn't again, even if the row is now solved.
+pub fn write_in(trial: Trial) {
+  look_at(@last_turn)
+  record(it => trial.write_in(edit it))
+}
+
 pub fn clear_row() {
   blank = Row(@day)
   change(it => it = blank)

@@ -83,6 +83,7 @@ view ActButton() {
   live is_acting = show.frame is not none
 
   <button
+    id="act"
     class="chalk"
     disabled={sheet.verdict is :unfinished}
     on.click={if @is_acting { show.stop() } else { sheet.act_out() }}
@@ -103,10 +104,18 @@ view TrialButtons(trial: Trial) {
     show.stop()
   }
 
+  fn write_in() {
+    Window.focus("act")
+    sheet.write_in(trial)
+  }
+
   if show.frame is not none {
     <button class="chalk" on.click={skip()}><Icon name={icons.skip_forward}/>"Skip"</button>
   }
   <button id="put-away" class="chalk" on.click={put_away()}>"Put it away"</button>
+  if show.frame is none and trial.clash is none and sheet.verdict is not :solved {
+    <button class="chalk bright" on.click={write_in()}>"Write it in"</button>
+  }
 }
 
 view OnwardButton() {
