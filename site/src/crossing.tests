@@ -1,5 +1,5 @@
-import test_tabs { css, open_blank_tab, open_tab, role }
-import ./playing { cross_off, fill, games_left, read_row, square }
+import test_tabs { css, open_blank_tab, open_tab, role, wait }
+import ./playing { cross_off, fill, games_left, read_row, square, try_game }
 import ./playing { solve_monday, solve_tuesday, solve_wednesday }
 
 with test_tabs
@@ -129,4 +129,16 @@ test "a square keeps the focus as Undo turns the day, and a solved week's board 
   expect tab.is_visible("Wednesday’s gossip") and tab.is_focused(square("5 beats from Gus"))
   for _ in 0..2 { tab.press("ctrl+shift+z") }
   expect tab.count(css(".rough-book")) == 0 and tab.is_focused(css(".gossip"))
+}
+
+test "at 1280 by 800, the scraps, the grid, Hint and the ring are in sight together" {
+  tab = open_tab(seniors_7)
+  tab.resize(1280, 800)
+  tab.click("Hint")
+  if each(false, true) { try_game(tab, "8 beats from Joe") }
+  wait(1s)
+  for part in [".scraps", ".rough-book", ".hint button", ".playground"] {
+    box = tab.bounding_box(css(part))
+    expect box.y >= 0.0 and box.y + box.height <= 801.0
+  }
 }

@@ -1,5 +1,5 @@
 import test_tabs { css, open_blank_tab, open_tab, wait }
-import ./playing { read_row, solve_monday, solve_tuesday, solve_wednesday }
+import ./playing { read_row, solve_monday, solve_tuesday, solve_wednesday, square, try_game }
 
 with test_tabs
 
@@ -55,4 +55,29 @@ test "a solved week's stamp fits a phone, beside the longest heading" {
   (stamp, paper) = (tab.bounding_box(css(".stamp")), tab.bounding_box(css(".notebook")))
   expect stamp.x >= paper.x and stamp.x + stamp.width <= paper.x + paper.width
   expect not tab.overflows_horizontally(css("html"))
+}
+
+test "the rough book fits a phone, with squares big enough to tap" {
+  tab = open_tab("/?level=seniors&week=7")
+  tab.resize(each(360, 390), 800)
+  expect not tab.overflows_horizontally(css("html"))
+  expect not tab.overflows_horizontally(css(".rough-book"))
+  expect tab.bounding_boxes(css(".square")).all(box => box.width >= 24.0 and box.height >= 24.0)
+}
+
+test "on a phone, each try brings the ring into view, and putting it away goes back to its square" {
+  tab = open_tab("/?level=seniors&week=7")
+  tab.resize(390, 800)
+  for game in ["4 beats from Dot", "8 beats from Joe"] {
+    try_game(tab, game)
+    wait(500ms)
+    for part in [".turns", ".ring", ".buttons"] {
+      box = tab.bounding_box(css(part))
+      expect box.y >= 0.0 and box.y + box.height <= 801.0
+    }
+  }
+
+  tab.click("Put it away")
+  wait(500ms)
+  expect tab.bounding_box(square("8 beats from Joe")).y >= 0.0
 }

@@ -14,6 +14,8 @@ pub view Help() {
       <Rules/>
       <h3>"Catching Pip out"</h3>
       <Tips/>
+      <h3>"The rough book"</h3>
+      <RoughBookTips/>
       <button class="primary" on.click={@is_open = false}>"Back to the playground"</button>
     </Dialog>
   }
@@ -35,13 +37,28 @@ view Rules() {
 
 view Tips() {
   <ul>
-    <li>"Read the gossip first, and cross off the lengths that it rules out."</li>
+    <li>"Read the gossip first, and cross off what it rules out in the rough book."</li>
     <li>
       "The numbers chalked in front of a child are the beats that land on them. If that child was next out, the length is one of those."
     </li>
     <li>
-      "Try a start and a length, then tap the children as they go out. The boxes above the ring take you back to an earlier count."
+      "Choose a start and a length, then tap the children as they go out. The boxes above the ring take you back to an earlier count."
     </li>
     <li>"The hand will act out any row that you’ve filled in, and stops where it disagrees."</li>
+  </ul>
+}
+
+view RoughBookTips() {
+  <ul>
+    <li>
+      "Each square is one game: a child to start on, and a length. Press a name, a length or a square to cross it off, and again to take that cross back. A game is out if its square, start or length is crossed off."
+    </li>
+    <li>
+      "Pick “Try a game” and press a square that’s left, and the hand acts it out without writing in the table. If an exit can’t agree with what’s printed, the hand stops there and crosses the square off."
+    </li>
+    <li>
+      "If the game fits the table, check it against the gossip yourself. Then “Write it in”, or “Put it away”."
+    </li>
+    <li>"With a keyboard, the arrows move between the squares. X crosses one off, and T tries it."</li>
   </ul>
 }

@@ -1,6 +1,6 @@
-.heading { display: flex; flex-wrap: wrap; align-items: center; gap: 0.25rem 0.75rem; margin-bottom: 0.4rem; }
+.heading { display: grid; grid-template-columns: auto 1fr auto; align-items: center; gap: 0 0.75rem; margin-bottom: 0.4rem; }
 h3 { margin: 0; font: 700 1.1rem var(--font-heading); }
-.games-left { margin-right: auto; color: var(--pen); font: italic 1.1rem var(--font-heading); }
+.games-left { margin: 0; color: var(--pen); font: italic 1.1rem var(--font-heading); }
 
 .tools { display: flex; overflow: hidden; border: 2px solid var(--pen); border-radius: 6px; }
 .tools button { padding: 0.2rem 0.55rem; border-radius: 0; color: var(--pen); font-size: 0.9rem; font-weight: 700; outline-offset: -4px; }
@@ -41,4 +41,11 @@ h3 { margin: 0; font: 700 1.1rem var(--font-heading); }
 
 @media (hover: hover) {
   .games button:not([aria-disabled="true"]):hover { border-color: var(--pen); }
+}
+
+@container notebook (max-width: 30rem) {
+  .heading { grid-template-columns: 1fr auto; }
+  .tools { grid-area: 1 / 2 / 3; }
+  .tools button { padding-block: 0.45rem; }
+  .games button { height: 2rem; }
 }
