@@ -11,3 +11,10 @@ pub fn Cross.rules_out(self, start: Seat?, beats: Beats?) -> Bool {
     :square(seat, length) => start == seat and beats == length
   }
 }
+
+pub fn Cross.is_in_ring(self, children: Size) -> Bool {
+  match self {
+    :length(_) => true
+    :start(seat) | :square(seat, _) => seat < children
+  }
+}

@@ -28,7 +28,8 @@ spec fn is_sound(hint: Hint, answer: Game) -> Bool {
     :wrong_beats(beats) => beats != answer.beats
     :wrong_start(seat) => seat != answer.start
     :wrong_exit(seat, turn) => answer.order.get(turn) != seat
-    :against_gossip(_, lengths) | :against_crosses(lengths) | :against_exits(lengths) => not lengths.has(answer.beats)
+    :against_gossip(_, lengths) | :against_crosses(lengths) | :against_exits(lengths) =>
+      not lengths.has(answer.beats)
     :against_starts(_, starts) => not starts.has(answer.start)
     :against_count(game) => game.beats != answer.beats
     :wrong_cross(cross) => cross.rules_out(answer.start, answer.beats)
@@ -88,8 +89,10 @@ spec fn is_due(hint: Hint, row: Row, answer: Game) -> Bool {
     :wrong_start(seat) => row.start == seat
     :wrong_exit(seat, turn) => turn < row.exits.size and row.exits[turn] == seat
     :wrong_cross(cross) => row.crosses.has(cross)
-    :against_gossip(_, lengths) | :against_crosses(lengths) | :against_exits(lengths) => not lengths.is_empty()
-      and every beats in lengths { not row.crosses.has(:length(beats)) }
+    :against_gossip(_, lengths)
+      | :against_crosses(lengths)
+      | :against_exits(lengths) => not lengths.is_empty()
+        and every beats in lengths { not row.crosses.has(:length(beats)) }
     :against_starts(_, starts) => row.beats is none
       and not starts.is_empty()
       and every seat in starts { seat < answer.children and not row.crosses.has(:start(seat)) }
@@ -135,8 +138,15 @@ pub fn next_hint(day: Day, row: Row) -> Hint? {
 fn find_mistake(answer: Game, row: Row) -> Hint? {
   if row.beats is some(beats) and beats != answer.beats { return :wrong_beats(beats) }
   if row.start is some(seat) and seat != answer.start { return :wrong_start(seat) }
-  on_answer: List<Cross> = [:length(answer.beats), :start(answer.start), :square(answer.start, answer.beats)]
-  if on_answer.first_where(cross => row.crosses.has(cross)) is some(cross) { return :wrong_cross(cross) }
+  on_answer: List<Cross> = [
+    :length(answer.beats),
+    :start(answer.start),
+    :square(answer.start, answer.beats),
+  ]
+  if on_answer.first_where(cross => row.crosses.has(cross)) is some(cross) {
+    return :wrong_cross(cross)
+  }
+
   for turn, exit in row.exits {
     if exit is some(seat) and seat != answer.order[turn] { return :wrong_exit(seat, turn) }
   }
@@ -149,10 +159,13 @@ fn narrow_lengths(day: Day, row: Row, open: [Beats]) -> Hint {
   claim is_sound(result, day.answer)
   claim if day.has_foothold() { has_true_reason(result, day, row) }
   claim match result {
-    :against_gossip(_, lengths) | :against_crosses(lengths) | :against_exits(lengths) => not lengths.is_empty()
-      and every beats in lengths { open.has(beats) }
-    :against_starts(_, starts) => not starts.is_empty()
-      and every seat in starts { seat < day.answer.children and not row.crosses.has(:start(seat)) }
+    :against_gossip(_, lengths)
+      | :against_crosses(lengths)
+      | :against_exits(lengths) => not lengths.is_empty()
+        and every beats in lengths { open.has(beats) }
+    :against_starts(_, starts) => not starts.is_empty() and every seat in starts {
+      seat < day.answer.children and not row.crosses.has(:start(seat))
+    }
     :against_count(game) => open.has(game.beats)
     :beats(beats) => every other in open { other == beats }
     else => false
@@ -207,6 +220,9 @@ fn narrow_starts(day: Day, row: Row) -> Hint? {
 
 // Returns those of some lengths whose only game with the earliest printed exit is out.
 fn lengths_with_no_game(day: Day, row: Row, lengths: [Beats]) -> List<Beats> {
+  claim every beats in result { lengths.has(beats) }
+  claim result.is_empty() or has_true_reason(:against_crosses(result), day, row)
+
   turn = day.shown.first() else return []
   left = all_games(day.answer.children)
     .filter(game => has_exits(game, day.answer, [turn]) and not row.is_out(game.start, game.beats))
@@ -220,9 +236,9 @@ spec fn is_done(hint: Hint, row: Row) -> Bool {
     :wrong_start(_) => row.start is none
     :wrong_exit(seat, _) => row.printed.has(seat) or not row.exits.has(seat)
     :wrong_cross(cross) => not row.crosses.has(cross)
-    :against_gossip(_, lengths) | :against_crosses(lengths) | :against_exits(lengths) => every beats in lengths {
-      row.crosses.has(:length(beats))
-    }
+    :against_gossip(_, lengths)
+      | :against_crosses(lengths)
+      | :against_exits(lengths) => every beats in lengths { row.crosses.has(:length(beats)) }
     :against_starts(_, starts) => every seat in starts { row.crosses.has(:start(seat)) }
     :against_count(game) => row.crosses.has(:length(game.beats))
     :beats(beats) => row.beats == beats
@@ -242,7 +258,8 @@ spec fn does_no_harm(before: Row, after: Row, answer: Game) -> Bool {
     or (after.beats is none and before.beats != answer.beats)
   are_crosses_safe = every cross: Cross {
     is_crossed = after.crosses.has(cross)
-    is_crossed == before.crosses.has(cross) or is_crossed != cross.rules_out(answer.start, answer.beats)
+    is_crossed == before.crosses.has(cross)
+      or is_crossed != cross.rules_out(answer.start, answer.beats)
   }
 
   are_exits_safe = after.exits.size == before.exits.size and every turn, was in before.exits {
@@ -266,9 +283,9 @@ pub fn Hint.apply(self, edit row: Row) {
     :wrong_start(_) => row.choose_start(none)
     :wrong_exit(seat, _) => row.rub_out(seat)
     :wrong_cross(cross) => row.toggle_cross(cross)
-    :against_gossip(_, lengths) | :against_crosses(lengths) | :against_exits(lengths) => for beats in lengths {
-      row.cross_off(:length(beats))
-    }
+    :against_gossip(_, lengths)
+      | :against_crosses(lengths)
+      | :against_exits(lengths) => for beats in lengths { row.cross_off(:length(beats)) }
     :against_starts(_, starts) => for seat in starts { row.cross_off(:start(seat)) }
     :against_count(game) => row.cross_off(:length(game.beats))
     :beats(beats) => row.choose_beats(beats)

@@ -35,13 +35,7 @@ spec fn SavedRow.has_cross(self, cross: Cross) -> Bool {
 
 spec fn belongs_to(row: Row, day: Day) -> Bool {
   is_start_in_ring = if row.start is some(seat) { seat < day.answer.children } else { true }
-  are_crosses_in_ring = every cross in row.crosses {
-    match cross {
-      :length(_) => true
-      :start(seat) | :square(seat, _) => seat < day.answer.children
-    }
-  }
-
+  are_crosses_in_ring = every cross in row.crosses { cross.is_in_ring(day.answer.children) }
   row.is_printed_for(day) and is_start_in_ring and are_crosses_in_ring and every exit in row.exits {
     if exit is some(seat) { seat < day.answer.children }
   }
@@ -52,6 +46,11 @@ pub fn SavedRow.of(row: Row) -> SavedRow {
 
   var saved = SavedRow { exits: row.exits, start: row.start, beats: row.beats }
   for cross in row.crosses {
+    invariant saved.exits == row.exits and saved.start == row.start and saved.beats == row.beats
+    invariant every other: Cross {
+      saved.has_cross(other) == (row.crosses.has(other) and not _rest.has(other))
+    }
+
     match cross {
       :length(beats) => saved.crossed_off.push(beats)
       :start(seat) => saved.crossed_starts.push(seat)
@@ -93,15 +92,26 @@ pub fn SavedRow.restore(self, day: Day) -> Row {
     if exit is some(seat) and seat < children and turn < children { row.write(seat, turn) }
   }
 
-  for beats in @crossed_off { row.cross_off(:length(beats)) }
-  for seat in @crossed_starts {
-    if seat < children { row.cross_off(:start(seat)) }
-  }
+  crosses = @crosses_in_ring(children)
+  spec written = row
+  for at, cross in crosses {
+    invariant row.printed == written.printed and row.exits == written.exits
+    invariant every other: Cross { row.crosses.has(other) == crosses[..at].has(other) }
 
-  for (seat, beats) in @crossed_squares {
-    if seat < children { row.cross_off(:square(seat, beats)) }
+    row.cross_off(cross)
   }
 
   row.choose(if @start is some(seat) and seat < children { seat } else { none }, @beats)
   row
+}
+
+fn SavedRow.crosses_in_ring(self, children: Size) -> List<Cross> {
+  claim every cross: Cross {
+    result.has(cross) == (@has_cross(cross) and cross.is_in_ring(children))
+  }
+
+  crosses = @crossed_off.map(beats => Cross.length(beats))
+    + @crossed_starts.map(seat => Cross.start(seat))
+    + @crossed_squares.map(((seat, beats)) => Cross.square(seat, beats))
+  crosses.filter(cross => cross.is_in_ring(children))
 }

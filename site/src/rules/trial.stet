@@ -57,7 +57,8 @@ pub fn Trial.write_in(self, edit row: Row) {
 
   // It makes no cross, and takes back none but those on its own game.
   claim every cross: Cross {
-    row.crosses.has(cross) == ((old row.crosses).has(cross) and not cross.rules_out(@game.start, @game.beats))
+    row.crosses.has(cross)
+      == ((old row.crosses).has(cross) and not cross.rules_out(@game.start, @game.beats))
   }
 
   for turn, seat in @game.order { row.write(seat, turn) }

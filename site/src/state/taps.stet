@@ -3,7 +3,8 @@ import ../rules/counting { Seat }
 import ./sheet
 import ./show
 
-pub live is_choosing_start = show.trial is none and sheet.shown_turn == 0 and sheet.row.start is none
+pub live is_choosing_start =
+  show.trial is none and sheet.shown_turn == 0 and sheet.row.start is none
 
 // A stray tap mustn't cut the show short, end a try, or spoil a row that's solved.
 pub fn can_tap(seat: Seat) -> Bool {

@@ -59,6 +59,8 @@ view RoughBookTips() {
     <li>
       "If the game fits the table, check it against the gossip yourself. Then “Write it in”, or “Put it away”."
     </li>
-    <li>"With a keyboard, the arrows move between the squares. X crosses one off, and T tries it."</li>
+    <li>
+      "With a keyboard, the arrows move between the squares. X crosses one off, and T tries it."
+    </li>
   </ul>
 }

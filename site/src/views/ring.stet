@@ -38,7 +38,9 @@ pub view Ring() {
     if show.trial is some(trial) {
       <text class="trying" x="-266" y="-240">
         "Trying"
-        <tspan x="-266" dy="24">{name_game(sheet.puzzle, trial.game.start, trial.game.beats)}</tspan>
+        <tspan x="-266" dy="24">
+          {name_game(sheet.puzzle, trial.game.start, trial.game.beats)}
+        </tspan>
       </text>
     }
     for seat in 0..sheet.puzzle.size { <Player seat={seat}/> }
@@ -56,7 +58,8 @@ fn place(seat: Seat, radius: F64) -> (F64, F64) {
 view Player(seat: Seat) {
   live child = sheet.puzzle.ring[seat]
   live is_out = sheet.scene.out.has(seat)
-  live is_winner = not @is_out and sheet.shown_turn == sheet.last_turn and sheet.scene.out.size == sheet.last_turn
+  live is_winner =
+    not @is_out and sheet.shown_turn == sheet.last_turn and sheet.scene.out.size == sheet.last_turn
   live is_pointed_at = show.frame?.beat.seat == seat
   live is_caught = @is_pointed_at and show.frame?.beat.number == show.frame?.game.beats
   live mood: Mood = if @is_out {

@@ -7,9 +7,9 @@ import ../state/show
 import ../words/squares { describe_square, games_left }
 
 // What a press on a square does. Each also has a letter, which works whichever is picked.
-table Tool | label: Str     | letter: Str {
-  cross    | "Cross off"    | "x"
-  trial    | "Try a game"   | "t"
+table Tool | label: Str   | letter: Str {
+  cross    | "Cross off"  | "x"
+  trial    | "Try a game" | "t"
 }
 
 pub view RoughBook() {
@@ -39,7 +39,9 @@ pub view RoughBook() {
       <p class="games-left" role="status">{games_left(sheet.row)}</p>
       <div class="tools" role="group" aria-label="What a square does">
         for choice in Tool.all {
-          <button class="plain" aria-pressed={choice == @tool} on.click={@tool = choice}>{choice.label}</button>
+          <button class="plain" aria-pressed={choice == @tool} on.click={@tool = choice}>
+            {choice.label}
+          </button>
         }
       </div>
     </div>
@@ -101,7 +103,8 @@ view LineButton(label: Str, cross: Cross, ...button) {
 
 view Square(start: Seat, beats: Beats, tool: Tool, ...button) {
   live is_out = sheet.row.is_out(start, beats)
-  live is_tried = show.trial is some(trial) and trial.game.start == start and trial.game.beats == beats
+  live is_tried =
+    show.trial is some(trial) and trial.game.start == start and trial.game.beats == beats
 
   <button
     id={square_id(start, beats)}
