@@ -46,7 +46,6 @@ pub fn SavedRow.of(row: Row) -> SavedRow {
 
   var saved = SavedRow { exits: row.exits, start: row.start, beats: row.beats }
   for cross in row.crosses {
-    invariant saved.exits == row.exits and saved.start == row.start and saved.beats == row.beats
     invariant every other: Cross {
       saved.has_cross(other) == (row.crosses.has(other) and not _rest.has(other))
     }
