@@ -278,6 +278,15 @@ pub fn Hint.apply(self, edit row: Row) {
     }
   }
 
+  // If the answer is still in the rough book, no hint puts it out.
+  claim every answer: Game {
+    if is_sound(self, answer)
+        and is_due(self, old row, answer)
+        and row.is_out(answer.start, answer.beats) {
+      (old row).is_out(answer.start, answer.beats)
+    }
+  }
+
   match self {
     :wrong_beats(beats) => row.cross_off(:length(beats))
     :wrong_start(_) => row.choose_start(none)

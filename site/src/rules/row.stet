@@ -133,20 +133,32 @@ pub fn Row.games_left(self) -> Int {
   starts.sum(start => all_lengths.count(beats => not @is_out(start, beats)))
 }
 
+// Whether the row has a start and a length, and has lost just the crosses that go against them.
+spec fn Row.has_chosen(self, was: Row, start: Seat?, beats: Beats?) -> Bool {
+  @has_same_exits(was) and @start == start and @beats == beats and every cross: Cross {
+    @crosses.has(cross) == (was.crosses.has(cross) and not cross.rules_out(start, beats))
+  }
+}
+
 // Choosing and crossing off undo each other.
 pub fn Row.choose(edit self, start: Seat?, beats: Beats?) {
-  claim @has_same_exits(old self) and @start == start and @beats == beats
-  claim every cross: Cross {
-    @crosses.has(cross) == ((old @crosses).has(cross) and not cross.rules_out(start, beats))
-  }
+  claim @has_chosen(old self, start, beats)
 
   (@start, @beats) = (start, beats)
   @crosses.retain(cross => not cross.rules_out(start, beats))
 }
 
-pub fn Row.choose_start(edit self, start: Seat?) { @choose(start, @beats) }
+pub fn Row.choose_start(edit self, start: Seat?) {
+  claim @has_chosen(old self, start, old @beats)
 
-pub fn Row.choose_beats(edit self, beats: Beats?) { @choose(@start, beats) }
+  @choose(start, @beats)
+}
+
+pub fn Row.choose_beats(edit self, beats: Beats?) {
+  claim @has_chosen(old self, old @start, beats)
+
+  @choose(@start, beats)
+}
 
 // Whether the start and length are as they were, but blank where a new cross falls on them.
 spec fn Row.has_given_way(self, was: Row, cross: Cross) -> Bool {
