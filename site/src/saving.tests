@@ -1,3 +1,4 @@
+import json
 import test_tabs { BrowserTab, css, open_blank_tab, open_tab, role }
 import ./playing { fill, read_row, solve_monday }
 
@@ -133,4 +134,21 @@ test "work that an earlier version saved opens in the same puzzle" {
   expect read_row(later, 2) == "? 1st ? ? 3rd ? ? Won ? ?"
   expect later.count(css(".day .right")) == 1
   expect later.texts(css(".length[aria-pressed=true]")) == ["8", "12"]
+}
+
+test "a week with every cross that it can have opens, and is saved as it was" {
+  starts = List.filled_by(8, seat => seat)
+  lengths = List.filled_by(10, i => i + 3)
+  crosses = [
+    `"crossed_off":` + json.encode(lengths),
+    `"crossed_starts":` + json.encode(starts),
+    `"crossed_squares":`
+      + json.encode(starts.flat_map(seat => lengths.map(beats => (seat, beats)))),
+  ].join(",")
+  tab = open_on(`{"seniors 7":[` + List.filled(5, "\{{crosses}}").join(",") + "]}")
+  tab.visit("/?level=seniors&week=7")
+  tab.click("Friday")
+  for _ in 0..2 { tab.click("Cross off Pip") }
+  expect tab.count(css(".square.crossed")) == 80 and tab.is_visible("No games left")
+  expect (tab.stored(:local, "tables") else "").split_text(crosses).list().size == 6
 }
