@@ -11,12 +11,12 @@ It's written in Stet, whose pages are experimental. It has only been tried in Ch
 
 ## Playing
 - Pick a day in the table and read its gossip. The day's rough book has a square for each game, which is a start and a length. Cross off the lengths, starts and squares that the gossip rules out, and it counts the games that are left.
-- Try a game that's left, and the hand acts it out without writing in the table. One that can't agree with the printed exits is crossed off for you. One that does can be written in, but whether it fits the gossip is yours to judge.
+- Pick **Try a game** and press a square that's left, and the hand acts it out without writing in the table. One that can't agree with the printed exits is crossed off for you. One that does can be written in, but whether it fits the gossip is yours to judge.
 - Fill in the row's cells, or tap the children in the ring as they go out. The numbers chalked in front of a child are the beats that would land on them.
 - A pointing hand acts out any row that's filled in. If the row is miscounted, the hand stops where they disagree.
 - **Hint** takes one step and gives its reason, or takes back a mistake. Ctrl+Z undoes, and Ctrl+Shift+Z redoes.
 - A solved week is stamped "Caught out!", and gets a report of Pip's rhymes. The picked day's gossip stays on show, without Hint and the rough book.
-- With a keyboard, press Enter on a day to pick it. Tab visits that day's cells, and skips the others.
+- With a keyboard, press Enter on a day to pick it. Tab visits that day's cells, and skips the others. The squares are one Tab stop, with arrows between them. X crosses one off, T tries it, and Enter or Space does whichever is picked above the grid. Putting a try away goes back to its square.
 - There are three levels, of five, six and eight children, and each numbered week is another puzzle. The address names the puzzle, so you can send it to a friend. A link moves your place, as any week that you open does.
 - To go to any week, type its number where the week is shown, and press Enter or leave the field. Escape puts the number back. A week is digits alone, worth 1 to 9999, and spaces around it and leading zeros are fine. Anything else opens nothing, and the page says so until you type again, press Escape in the field or open another week.
 - Your work is kept in the browser, with two limits. It may not outlast a crash: a browser that's killed can lose up to its last minute of work. Nor does it outlast damage: one unreadable value, which the page itself never writes, blanks every week. A page that opens on such a save says so until you dismiss the notice, and can be played meanwhile.
@@ -49,12 +49,13 @@ These hold for every puzzle, in calls that return. The claims are in site/src/ru
 | Pip wins every game, and every rhyme has a start that lets Pip win. | game.stet, puzzle.stet | Choosing the ring, and how many days a week has. |
 | Every scrap of gossip is true, and no other start and length fits a day's clues. The whole table has one solution, even though gossip may refer to the day before. | day.stet, puzzle.stet | "True" is whatever `Scrap.is_true` says. That a sentence means the same is tested. |
 | A new row prints the winner and the day's shown exits, and nothing else. With the gossip, that's enough to find the answer without the crown. | row.stet, setter.stet | Drawing the table and the gossip. |
-| A row never loses a printed exit, has a child going out twice, or has a length both chosen and crossed off. Writing, rubbing out, choosing and crossing off change no more than rule 5 allows. | row.stet | Which row and entry a click or a key changes, and that passing over an option leaves no trace. |
+| A row never loses a printed exit, has a child going out twice, or has a length, a start or a square both chosen and crossed off. Writing, rubbing out, choosing and crossing off change no more than rules 5 and 13 allow. A game is out just when one of the crosses falls on it. | row.stet | Which row and entry a click or a key changes, that passing over an option leaves no trace, and counting the games that are left. |
+| A try is of the game that its start and length produce. Its stopping place is the first exit that can't agree with the printed exits or the crown, and the answer has none. Writing in a game that agrees puts its start, its length and every exit in the row. | trial.stet | Showing it as far as that place, crossing off its square and only then, and what ends it. |
 | A row is marked as solved exactly when it's the answer, and then it's the order that its own start and length produce. A full row that's miscounted is marked at its first wrong exit. | verdict.stet | The captions, and stopping the show there. |
 | The show's script has every beat once and in order, on the child who has it. Its hand turns to that child's seat, and never back. | script.stet | Playing the script, and turning seats into angles. |
 | Given who's out and where a count begins, a child's chalk is just the beats up to 12 that land on them. | scene.stet | Working those two out from a row with gaps. |
-| There's a hint until a row is solved, and it never contradicts the answer. A scrap or a pair of exits that it cites does rule its lengths out, a start that it calls forced is forced, and a length that it calls the last one left is so. Taking it does what it says, and spoils nothing that was right. | hints.stet, day.stet | Putting it into words, waiting for the day before, and that the hints come to an end. |
-| A saved row comes back whole. Whatever was saved, the row has its printed exits, and names nobody outside the ring. | saved_row.stet | The JSON, the browser's storage, and which puzzle a save belongs to. |
+| There's a hint until a row is solved, and it never contradicts the answer. A scrap or a pair of exits that it cites does rule its lengths or starts out, lengths that it says have no game left have none, a start that it calls forced is forced, and a length that it calls the last one left is so. Taking it does what it says, spoils nothing that was right, and never puts the answer out. | hints.stet, day.stet | Putting it into words, the order of rule 17 and that its steps miss nothing, waiting for the day before, and that the hints come to an end. |
+| A saved row comes back whole, with its crosses. Whatever was saved, the row has its printed exits, and names nobody outside the ring. | saved_row.stet | The JSON, the browser's storage, and which puzzle a save belongs to. |
 
 A count always ends, and neither it nor the rigging can panic, short of running out of stack. Other code's indexes and `require` lines are checked at run time wherever they aren't proved, and so is that a ring has five to eight children, one of them Pip.
 
@@ -63,22 +64,26 @@ A count always ends, and neither it nor the rigging can panic, short of running 
 - **That the sentences are true.** words/reader.tests is a player who goes by names and sentences alone, and shares no code with the page. For the first 52 weeks of each level, it holds each scrap's sentence against every start and length, and checks each hint from a blank row.
 - **That the screen is enough.** The same player solves a week of each level from what the page shows, and follows the hand through a game in each size of ring.
 - That following the hints solves a row, whatever was written in it, and that the chalk is right whichever of a game's exits are filled in.
-- **That a keyboard is enough.** Tab reaches each day's cells, crosses, hint and ring without turning to another day, and arrowing to an option is the same as picking it at once.
+- **That a keyboard is enough.** Tab reaches each day's cells, rough book, hint and ring without turning to another day, and arrowing to an option is the same as picking it at once. Keys cross off and try, and the focus has somewhere to go when a try's button or the rough book goes.
+- **Rules 15 and 16.** The same player follows every game of the first 12 weeks of each level, and has to stop at the same exit with the same words. On the page, a try is ended in each way, both before and after its result.
+- **Rule 17,** against a model that goes by the sentences, with generated weeks and crosses.
+- That the scraps, the rough book, Hint and the ring are in sight together at 1280 by 800, on Monday of Seniors week 7. That takes a scroll down the page, which the ring follows.
 - **Rules 9 and 10,** and reading a typed week. Runs of typed numbers, arrows, levels and links are compared with a model after each move, and Back and Forward are tried on each kind of history.
 - That a solved week keeps each day's gossip, and has its stamp in sight at 1280 by 800.
 - **Rule 11,** and that the page speaks up just when damage has blanked its tables.
 - **Rule 12,** by pressing each child at every stage of a row.
 - All else that the page draws and does: the cells, the captions, taps, undo, saving, two tabs at once, the address, and the fit on a phone.
 
-The sound runs without error in a test, but nobody has listened to it. The chalk's spoken names are tested, and so is that a refused week and an unreadable save are alerts, but the page hasn't been tried with a screen reader.
+The sound runs without error in a test, but nobody has listened to it. The spoken names of the chalk and the squares are tested, and so is that a try's result is a status, and that a refused week and an unreadable save are alerts, but the page hasn't been tried with a screen reader.
 
 ## The code
 In site/src, rules/ has the puzzle, rules/proofs/ has its longer lemmas, words/ has its sentences, state/ has the vars and views/ draws them. The page tests are beside app.stet.
 
 Saved work and shared links name a puzzle by its level and week. So a change to how setter.stet or rumors.stet draws random numbers would change the puzzle that they open, and rules/published.tests then fails.
 
-The page uses Stet's look, data table, undo, dialog, tooltips, shortcuts and icons. It leaves these parts:
+The page uses Stet's look, data table and its rules for moving among cells, undo, dialog, tooltips, shortcuts and icons. It leaves these parts:
 - **The data table's grid and its stock rows and headers.** They edit and sort a record's fields, but here the columns are children who change each week, and the rows have to stay in order. Each cell is the browser's own select, which suits a phone, and is also why menus and combobox aren't used.
+- **The data table's markup, for the rough book.** Its plain table can't be announced as a grid, and its grid selects blocks and edits fields, and has no place for headings that cross off a line.
 - **Sortable.** It needs a whole order, and a row has gaps and exits that mustn't move.
 - **Tabs.** The day is chosen by its row in the table. The boxes above the ring have none selected once a game is over.
 - **Toasts.** A hint or a verdict has to stay while it's thought about. A refused week's message belongs beside its field, and goes when that's put right. The notice of an unreadable save may stay throughout play, when a toast would cover the ring's buttons.
