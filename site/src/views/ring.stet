@@ -28,7 +28,11 @@ pub view Ring() {
     }
     if show.frame is some(frame) {
       // A try that takes over gets a new hand, or this one would spin back through its laps.
-      <Hand key={(frame.game.start, frame.game.beats)} seats_turned={frame.beat.seats_turned} is_reaching={true}/>
+      <Hand
+        key={(frame.game.start, frame.game.beats)}
+        seats_turned={frame.beat.seats_turned}
+        is_reaching={true}
+      />
     } else if show.trial is some(trial) and trial.clash is some(turn) {
       <Hand seats_turned={trial.game.order[turn]} is_reaching={true}/>
     } else if sheet.scene.first_beat is some(seat) {
