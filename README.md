@@ -15,6 +15,7 @@ It's written in Stet, whose pages are experimental. It has only been tried in Ch
 - Fill in the row's cells, or tap the children in the ring as they go out. The numbers chalked in front of a child are the beats that would land on them.
 - A pointing hand acts out any row that's filled in. If the row is miscounted, the hand stops where they disagree.
 - **Hint** takes one step and gives its reason, or takes back a mistake. Ctrl+Z undoes, and Ctrl+Shift+Z redoes.
+- For a harder week, switch on **Less gossip**, beside the gossip's heading. It puts away the scraps that you can do without, and says how many. With a keyboard, Space works it.
 - A solved week is stamped "Caught out!", and gets a report of Pip's rhymes. The picked day's gossip stays on show, without Hint and the rough book.
 - With a keyboard, press Enter on a day to pick it. Tab visits that day's cells, and skips the others. The squares are one Tab stop, with arrows between them. X crosses one off, T tries it, and Enter or Space does whichever is picked above the grid. Putting a try away goes back to its square.
 - There are three levels, of five, six and eight children, and each numbered week is another puzzle. The address names the puzzle, so you can send it to a friend. A link moves your place, as any week that you open does.
@@ -28,8 +29,8 @@ It's written in Stet, whose pages are experimental. It has only been tried in Ch
 4. All gossip is true. It's added until, together with the printed exits, it separates the answer from every other allowed start and length, including those that Pip would also win. Pip's crown isn't counted as a clue for this, so it's only ever extra help.
 5. The table prints the winner and the exits that the clues rely on, and no others. Changing one entry leaves the rest of the row alone, except that nobody goes out twice, and rule 13 is kept. An option that the keys only pass over changes nothing.
 6. The hand points at the child who has the beat.
-7. A hint is right, and so is its reason, so it never crosses off the answer. If a day's gossip mentions the day before, its hints wait until that row is solved.
-8. A link or saved work goes on opening the same puzzle, with the same clues and crosses.
+7. A hint is right, and so is its reason, so it never crosses off the answer. If a scrap on show mentions the day before, that day's hints wait until that row is solved.
+8. A link or saved work goes on opening the same puzzle, with the same clues and crosses. Only Less gossip changes which of those clues are on show.
 9. Moving between weeks, by any means, never changes the work in any of them. Nor does a key that's pressed in the week's field.
 10. The week shown, the address and the puzzle always agree, except for a number that's still being typed.
 11. A save that can't be read is set aside whole, under "tables.unread", before anything is written over it.
@@ -39,6 +40,10 @@ It's written in Stet, whose pages are experimental. It has only been tried in Ch
 15. A try shows exactly the game that its start and length produce, from a full ring. It stops at the first exit that can't agree with the printed exits or Pip's crown, whatever the gossip says and whatever is written. When the hand gets there, or at Skip, that square is crossed off as if by the player. So a try never crosses off the answer.
 16. A try stays on show until it's put away, another begins, the work changes in any other way, or the day is left. One that's cut short crosses off nothing. Meanwhile the children and the boxes above the ring can't be pressed. "Write it in" is one step to undo, and starts no show.
 17. Hints first take back mistakes, one each, and a cross on the answer's length, start or square is one. While the row has no length and several are uncrossed, they go by the gossip about length, then by each scrap that's only about the start, and then cross off every length whose only game with the earliest printed exit is out. Only then do they count games through.
+18. A scrap is spare if the printed exits and the other scraps settle the day without it. As in rule 4, Pip's crown isn't counted, and gossip about the day before goes by that day's answer, whatever is written. Less gossip puts spare scraps away, on solved weeks too, so that what's on show settles the day and all of it is needed. The rest keep their words, tellers and order.
+19. Two scraps can each be spare while the other stays. So they're weighed one at a time, first to last, each against those that haven't been put away, and it's the earlier that goes. That leaves no spare, but not always the fewest scraps that would do. The ticket left this choice open, and the earlier scraps are the plainer ones.
+20. Hints and verdicts go by the scraps on show, and nothing quotes one that's put away. Switching clears the last hint's words, in every tab. It never changes the work, what can be undone, a try, or which rows are solved.
+21. Less gossip is off at first. It's one setting for every level, week and tab, which the browser remembers, and it isn't in the address.
 
 ## What's proved
 These hold for every puzzle, in calls that return. The claims are in site/src/rules. Rule 1 is written out in brief.stet, which shares no code with the count, and the count, the marking, the hand and the chalk are each held to it.
