@@ -41,7 +41,7 @@ It's written in Stet, whose pages are experimental. It has only been tried in Ch
 16. A try stays on show until it's put away, another begins, the work changes in any other way, or the day is left. One that's cut short crosses off nothing. Meanwhile the children and the boxes above the ring can't be pressed. "Write it in" is one step to undo, and starts no show.
 17. Hints first take back mistakes, one each, and a cross on the answer's length, start or square is one. While the row has no length and several are uncrossed, they go by the gossip about length, then by each scrap that's only about the start, and then cross off every length whose only game with the earliest printed exit is out. Only then do they count games through.
 18. A scrap is spare if the printed exits and the other scraps settle the day without it. As in rule 4, Pip's crown isn't counted, and gossip about the day before goes by that day's answer, whatever is written. Less gossip puts spare scraps away, on solved weeks too, so that what's on show settles the day and all of it is needed. The rest keep their words, tellers and order.
-19. Two scraps can each be spare while the other stays. So they're weighed one at a time, first to last, each against those that haven't been put away, and it's the earlier that goes. That leaves no spare, but not always the fewest scraps that would do. The ticket left this choice open, and the earlier scraps are the plainer ones.
+19. Two scraps can each be spare while the other stays. So they're weighed one at a time, first to last, each against those that haven't been put away, and it's the earlier that goes. That leaves no spare, but not always the fewest scraps that would do. The ticket left this choice open, and the earlier scraps are usually the plainer ones.
 20. Hints and verdicts go by the scraps on show, and nothing quotes one that's put away. Switching clears the last hint's words, in every tab. It never changes the work, what can be undone, a try, or which rows are solved.
 21. Less gossip is off at first. It's one setting for every level, week and tab, which the browser remembers, and it isn't in the address.
 

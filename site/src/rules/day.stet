@@ -3,12 +3,15 @@ import ./counting { Beats, Turn }
 import ./game { Game, all_games, play }
 import ./gossip { Scrap, tell_apart }
 
-// `shown` has the turns whose exits are printed in the table from the beginning.
+// `shown` has the turns whose exits are printed in the table from the beginning. `gossip` has
+// the scraps on show, and `positions` says where each stood before any were put away.
 pub type Day {
   pub readonly answer: Game,
   pub readonly yesterday: Game?,
   pub readonly shown: List<Turn>,
   pub readonly gossip: List<Scrap>,
+  pub readonly positions: List<Size>,
+  pub readonly scraps_put_away: Size,
 }
   // Nobody tells a lie.
   claim every scrap in @gossip { scrap.is_true(@answer, @yesterday) }
@@ -77,5 +80,27 @@ pub fn settle(answer: Game, yesterday: Game?, shown: List<Turn>, proposed: [Scra
     }
   }
 
-  Day { answer, yesterday, shown, gossip }
+  positions: List<Size> = List.filled_by(gossip.size, index => index)
+  Day { answer, yesterday, shown, gossip, positions, scraps_put_away: 0 }
+}
+
+// Two scraps can each be spare while the other stays, so they're put away one at a time. The
+// earlier ones are usually the plainer, and go first.
+pub fn Day.without_spares(self) -> Day {
+  rivals = all_games(@answer.children)
+    .filter(game => not game.is_counted_like(@answer) and has_exits(game, @answer, @shown))
+  var kept: List<Size> = List.filled_by(@gossip.size, index => index)
+  for index in 0..@gossip.size {
+    others = kept.filter(other => other != index)
+    is_spare =
+      rivals.all(rival => others.any(other => not @gossip[other].is_true(rival, @yesterday)))
+    if is_spare { kept = others }
+  }
+
+  Day {
+    ..self,
+    gossip: kept.map(index => @gossip[index]),
+    positions: kept.map(index => @positions[index]),
+    scraps_put_away: @scraps_put_away + @gossip.size - kept.size,
+  }
 }

@@ -39,6 +39,10 @@ pub fn Puzzle.add_day(edit self, beats: Beats, shown: List<Turn>, proposed: [Scr
   @days.push(day)
 }
 
+pub fn Puzzle.without_spares(self) -> Puzzle {
+  Puzzle { ..self, days: @days.map(day => day.without_spares()) }
+}
+
 pub fn Puzzle.name(self, seat: Seat) -> Str { @ring[seat].label }
 
 // Each day's clues single out its answer once yesterday's is known. It follows, a day at a time,

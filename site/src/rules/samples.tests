@@ -1,7 +1,9 @@
 import ./counting { Beats, Seat }
 import ./day { Day }
+import ./levels { Level }
 import ./puzzle { Puzzle }
 import ./row { Row }
+import ./setter { set_puzzle }
 
 // Three beats from Ada send out Cal, Ada, Eli and Ben, which is seats 2, 0, 4 and 1.
 pub fn sample_puzzle() -> Puzzle {
@@ -18,4 +20,9 @@ pub fn filled_row(start: Seat, beats: Beats, order: [Seat]) -> Row {
   row.choose_beats(beats)
   for turn, seat in order { row.write(seat, turn) }
   row
+}
+
+pub fn week_on_show(level: Level, week: Int, is_less: Bool) -> Puzzle {
+  puzzle = set_puzzle(level, week)
+  if is_less { puzzle.without_spares() } else { puzzle }
 }

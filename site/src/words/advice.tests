@@ -3,7 +3,7 @@ import ../rules/crosses { Cross }
 import ../rules/hints { next_hint }
 import ../rules/levels { Level, Week }
 import ../rules/row { Row }
-import ../rules/samples { filled_row, sample_day, sample_puzzle }
+import ../rules/samples { filled_row, sample_day, sample_puzzle, week_on_show }
 import ../rules/saved_row { SavedRow }
 import ../rules/setter { set_puzzle }
 import ../rules/verdict { judge }
@@ -74,10 +74,11 @@ test "mistakes are put right first" {
 test "hints solve any day, whatever has been written" (
   level: Level,
   week: Week,
+  is_less: Bool,
   scribbles: SavedRow,
 ) {
   set_time_limit(120s)
-  puzzle = set_puzzle(level, week)
+  puzzle = week_on_show(level, week, is_less)
   for today, day in puzzle.days { _ = follow_hints(puzzle, today, scribbles.restore(day)) }
 }
 
@@ -151,8 +152,9 @@ fn is_convincing(hint: Str, answer: Guess, earlier: [Guess], left: [Guess]) -> B
 test "a player who checks each hint's sentence finds it true" {
   set_time_limit(120s)
   level = each(Level.infants, Level.juniors, Level.seniors)
+  is_less = each(false, true)
   for week in 1..=52 {
-    puzzle = set_puzzle(level, week)
+    puzzle = week_on_show(level, week, is_less)
     ring = puzzle.ring.map(child => "{child.label}")
     answers =
       puzzle.days.map(day => count_out(ring, puzzle.name(day.answer.start), day.answer.beats))
@@ -209,11 +211,12 @@ fn seat_of(ring: [Text], name: Str) -> Size {
 test "whatever is crossed off, the rough book's hints come just when they're due, and miss nothing" (
   level: Level,
   week: Week,
+  is_less: Bool,
   squares: List<(u8, Beats)>,
   starts: (u8, u8)?,
 ) {
   set_time_limit(120s)
-  puzzle = set_puzzle(level, week)
+  puzzle = week_on_show(level, week, is_less)
   ring = puzzle.ring.map(child => "{child.label}")
   answers = puzzle.days.map(day => count_out(ring, puzzle.name(day.answer.start), day.answer.beats))
   for today, day in puzzle.days {

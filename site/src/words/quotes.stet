@@ -21,7 +21,8 @@ pub fn quote(puzzle: Puzzle, day: Size, index: Size) -> Quote {
 
   if speaker is some(seat) { return Quote { teller: puzzle.ring[seat], text } }
   onlookers = Child.all.filter(child => not puzzle.ring.has(child))
-  Quote { teller: onlookers[(day * 2 + index) % onlookers.size], text }
+  position = puzzle.days[day].positions[index]
+  Quote { teller: onlookers[(day * 2 + position) % onlookers.size], text }
 }
 
 pub fn cite(puzzle: Puzzle, day: Size, index: Size) -> Text {

@@ -1,9 +1,9 @@
 import ../rules/game { Game, all_games }
 import ../rules/gossip { Scrap }
 import ../rules/levels { Level }
-import ../rules/samples { sample_puzzle }
+import ../rules/samples { sample_puzzle, week_on_show }
 import ../rules/setter { set_puzzle }
-import ./reader { Guess, count_out }
+import ./reader { Guess, all_guesses, count_out }
 
 // Monday's 3 beats sent out Cal, Ada, Eli and Ben. Tuesday's 6 start on Ada, and send out Ada, Cal,
 // Ben and Eli. A false scrap would be dropped, so each sentence below has to be true of that.
@@ -73,13 +73,7 @@ test "a sentence is true of just the games that its scrap is" {
       for game in all_games(puzzle.size) {
         truths = as_guess(puzzle, game).true_remarks(answers[..today])
         for index, scrap in day.gossip {
-          said = quote(puzzle, today, index)
-          remark = if puzzle.ring.has(said.teller) {
-            "{said.teller.label}: {said.text}"
-          } else {
-            said.text
-          }
-
+          remark = as_remark(quote(puzzle, today, index), puzzle)
           expect truths.has(remark) == scrap.is_true(game, day.yesterday)
         }
       }
@@ -91,11 +85,52 @@ test "a sentence is true of just the games that its scrap is" {
 test "a day leans on the one before just when a sentence names it" {
   set_time_limit(120s)
   level = each(Level.infants, Level.juniors, Level.seniors)
+  is_less = each(false, true)
   for week in 1..=52 {
-    puzzle = set_puzzle(level, week)
+    puzzle = week_on_show(level, week, is_less)
     for today, day in puzzle.days {
       said = List.filled_by(day.gossip.size, index => quote(puzzle, today, index).text).join(" ")
       expect day.mentions_yesterday() == (today > 0 and said.contains(reader.days[today - 1]))
     }
   }
+}
+
+fn all_quotes(puzzle: Puzzle, today: Size) -> List<Quote> {
+  List.filled_by(puzzle.days[today].gossip.size, index => quote(puzzle, today, index))
+}
+
+fn as_remark(said: Quote, puzzle: Puzzle) -> Text {
+  if puzzle.ring.has(said.teller) { "{said.teller.label}: {said.text}" } else { said.text }
+}
+
+test "less gossip is what a player would keep, with the same words, tellers and order" {
+  set_time_limit(120s)
+  level = each(Level.infants, Level.juniors, Level.seniors)
+  for week in 1..=52 {
+    whole = set_puzzle(level, week)
+    less = whole.without_spares()
+    answers = whole.days.map(day => as_guess(whole, day.answer))
+    for today, day in whole.days {
+      answer = answers[today]
+      suspects = all_guesses(answer.ring)
+        .filter(guess => day.shown.all(turn => guess.order[turn] == answer.order[turn]))
+        .map(guess => guess.true_remarks(answers[..today]))
+      var kept = all_quotes(whole, today)
+      for said in all_quotes(whole, today) {
+        others = kept.filter(other => other != said)
+        if count_fitting(suspects, others, whole) == 1 { kept = others }
+      }
+
+      expect all_quotes(less, today) == kept and count_fitting(suspects, kept, whole) == 1
+      expect less.days[today].scraps_put_away == day.gossip.size - kept.size
+      for said in kept {
+        expect count_fitting(suspects, kept.filter(other => other != said), whole) > 1
+      }
+    }
+  }
+}
+
+// Each suspect is a game, given as all that could truly be said of it.
+fn count_fitting(suspects: [Set<Text>], gossip: [Quote], puzzle: Puzzle) -> Int {
+  suspects.count(truths => gossip.all(said => truths.has(as_remark(said, puzzle))))
 }
