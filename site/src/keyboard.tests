@@ -37,7 +37,9 @@ test "whichever day is chosen, Tab reaches all that works on it, and never turns
     () => tab.is_visible("{day}’s gossip"),
     () => {
       for column in columns { walk_to(tab, "{column} on {day}") }
-      for control in ["Try a game", "Cross off 3", "Cross off Pip", "Hint", "1st count"] {
+      for control in [
+        "Less gossip", "Try a game", "Cross off 3", "Cross off Pip", "Hint", "1st count",
+      ] {
         walk_to(tab, control)
       }
 

@@ -18,6 +18,11 @@ pub live is_unreadable = @tables.is_unreadable
 // These are the weeks that were last open at each level, with the most recent at the end.
 live bookmarks = storage.slot("bookmarks", List<Choice>())
 
+live less_gossip = storage.slot("less_gossip", false)
+pub live wants_less_gossip = @less_gossip.value
+
+pub fn set_less_gossip(is_on: Bool) { @less_gossip.set(is_on) }
+
 fn key_of(choice: Choice) -> Text { "{choice.level.name} {choice.week}" }
 
 pub fn load_rows(choice: Choice, puzzle: Puzzle) -> List<Row> {

@@ -15,8 +15,15 @@ import ./satchel
 import ./show
 
 pub var choice = address.chosen() else satchel.latest()
-pub var puzzle = set_puzzle(@choice.level, @choice.week)
-pub var rows: List<Row> = satchel.load_rows(@choice, @puzzle)
+var whole_puzzle = set_puzzle(@choice.level, @choice.week)
+pub var rows: List<Row> = satchel.load_rows(@choice, @whole_puzzle)
+
+// This has only the scraps on show, so the board, the hints and the verdicts can't use any others.
+pub live puzzle = if satchel.wants_less_gossip {
+  @whole_puzzle.without_spares()
+} else {
+  @whole_puzzle
+}
 
 // The position of the day that's being worked on. Every change below is made to its row.
 pub var today: Size = 0
@@ -24,7 +31,8 @@ pub var today: Size = 0
 // The turn of that day which the ring shows. At the last, only the winner is left.
 var turn: Turn = 0
 
-// The reason for the latest hint, which lasts until the row changes or is left.
+// The reason for the latest hint, which lasts until the row changes or is left, or the gossip is
+// switched.
 pub var advice: Text? = none
 
 // A pick in one of these cells can rub out another child's exit, or a cross.
@@ -76,11 +84,18 @@ task follow_address {
 task follow_other_tabs {
   restart on satchel.outside_changes
 
-  saved = satchel.load_rows(@choice, @puzzle)
+  saved = satchel.load_rows(@choice, @whole_puzzle)
   if saved == @rows { return }
   @rows = saved
   @history.clear()
   look_afresh()
+}
+
+// The last hint may quote a scrap that's now put away, whichever tab did the switching.
+task clear_advice_on_switch {
+  restart on satchel.wants_less_gossip
+
+  @advice = none
 }
 
 // This is the one change to the work that leaves a try on show.
@@ -95,8 +110,8 @@ task cross_off_failed_try {
 pub fn open(chosen: Choice) {
   if chosen == @choice { return }
   @choice = chosen
-  @puzzle = set_puzzle(chosen.level, chosen.week)
-  @rows = satchel.load_rows(@choice, @puzzle)
+  @whole_puzzle = set_puzzle(chosen.level, chosen.week)
+  @rows = satchel.load_rows(@choice, @whole_puzzle)
   resume()
 }
 

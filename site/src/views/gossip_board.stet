@@ -1,5 +1,6 @@
 // What's being said about the day's game, and a place to cross off the games that it rules out.
 import icons { Icon }
+import ../state/satchel
 import ../state/sheet
 import ../words/names { weekday }
 import ../words/quotes { quote }
@@ -13,11 +14,18 @@ pub view GossipBoard() {
   <section class="gossip" tabindex="-1">
     <header>
       <h2>"{weekday(sheet.today)}’s gossip"</h2>
+      <LessGossipSwitch/>
       if sheet.is_week_solved { <Stamp/> }
     </header>
     <ul class="scraps" key={sheet.today}>
       for index in 0..sheet.day.gossip.size { <ScrapOfPaper index={index}/> }
     </ul>
+    match sheet.day.scraps_put_away {
+      0 => {}
+      count => <p class="spares">
+        "{count.with_noun("spare scrap is", "spare scraps are")} put away."
+      </p>
+    }
     if not sheet.is_week_solved {
       <RoughBook/>
       <div class="hint">
@@ -31,6 +39,18 @@ pub view GossipBoard() {
       <Advice/>
     }
   </section>
+}
+
+view LessGossipSwitch() {
+  <label class="less-gossip">
+    <input
+      type="checkbox"
+      role="switch"
+      checked={satchel.wants_less_gossip}
+      on.change={satchel.set_less_gossip(checked)}
+    />
+    "Less gossip"
+  </label>
 }
 
 view Advice() {
