@@ -174,6 +174,7 @@ test "the rules can be read and put away" {
   tab.click("How to play")
   expect tab.has_text(css("dialog"), "3 to 12 beats")
   expect tab.has_text(css("dialog"), "The rough book") and tab.has_text(css("dialog"), "Try a game")
+  expect tab.has_text(css("dialog"), "switch on “Less gossip”")
   tab.click("Back to the playground")
   expect tab.count(css("dialog")) == 0
 }

@@ -134,6 +134,7 @@ test "a square keeps the focus as Undo turns the day, and a solved week's board 
 test "at 1280 by 800, the scraps, the grid, Hint and the ring are in sight together" {
   tab = open_tab(seniors_7)
   tab.resize(1280, 800)
+  if each(false, true) { tab.click("Less gossip") }
   tab.click("Hint")
   if each(false, true) { try_game(tab, "8 beats from Joe") }
   wait(1s)

@@ -57,6 +57,22 @@ test "a solved week's stamp fits a phone, beside the longest heading" {
   expect not tab.overflows_horizontally(css("html"))
 }
 
+test "on a phone, Less gossip is beside the longest heading, and clear of the stamp" {
+  tab = open_tab("/")
+  tab.resize(390, 800)
+  solve_monday(tab)
+  solve_tuesday(tab)
+  solve_wednesday(tab)
+  if each(false, true) { tab.click("Less gossip") }
+  wait(1s)
+  (heading, label) = (tab.bounding_box(css(".gossip h2")), tab.bounding_box(css(".less-gossip")))
+  (stamp, paper) = (tab.bounding_box(css(".stamp")), tab.bounding_box(css(".notebook")))
+  expect label.x >= heading.x + heading.width and label.x + label.width <= paper.x + paper.width
+  expect label.y < heading.y + heading.height / 2.0 < label.y + label.height
+  expect label.height >= 24.0 and stamp.y + stamp.height <= label.y
+  expect not tab.overflows_horizontally(css("html"))
+}
+
 test "the rough book fits a phone, with squares big enough to tap" {
   tab = open_tab("/?level=seniors&week=7")
   tab.resize(each(360, 390), 800)

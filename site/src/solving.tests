@@ -47,6 +47,7 @@ test "what's on the screen leaves one answer a day, which Pip wins and the page 
   set_time_limit(120s)
   (level, week, games) = each(("infants", 9999, 3), ("juniors", 2, 4), ("seniors", 7, 5))
   tab = open_tab("/?level={level}&week={week}")
+  if each(false, true) { tab.click("Less gossip") }
   var solved = List<Guess>()
   for day in days[..games] {
     guess = deduce(tab, solved)

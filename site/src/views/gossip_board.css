@@ -1,5 +1,5 @@
 .gossip { display: grid; grid-template-columns: minmax(0, 1fr); gap: 0.75rem; outline: none; }
-.gossip header { flex-wrap: wrap-reverse; gap: 0.5rem 0.75rem; margin-bottom: 0; }
+.gossip header { flex-wrap: wrap-reverse; gap: 0.75rem; margin-bottom: 0; }
 .less-gossip { margin-right: auto; padding-block: 0.25rem; color: var(--pen); font-size: 0.9rem; font-weight: 700; }
 .spares { margin: 0; color: var(--ink-faint); font-size: 0.9rem; }
 

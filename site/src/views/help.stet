@@ -45,6 +45,9 @@ view Tips() {
       "Choose a start and a length, then tap the children as they go out. The boxes above the ring take you back to an earlier count."
     </li>
     <li>"The hand will act out any row that you’ve filled in, and stops where it disagrees."</li>
+    <li>
+      "For a harder week, switch on “Less gossip”, which puts away the scraps that you can do without."
+    </li>
   </ul>
 }
 
