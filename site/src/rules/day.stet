@@ -16,6 +16,12 @@ pub type Day {
   // Nobody tells a lie.
   claim every scrap in @gossip { scrap.is_true(@answer, @yesterday) }
 
+  // The scraps are in the order that they were told.
+  claim @positions.size == @gossip.size
+  claim every later in 0..@positions.size {
+    every earlier in 0..later { @positions[earlier] < @positions[later] }
+  }
+
   // No other start and length fits the clues, whoever would win it.
   claim every start in 0..@answer.children {
     every beats: Beats {
@@ -63,6 +69,7 @@ pub fn Day.mentions_yesterday(self) -> Bool { not fits_gossip(@answer, @gossip, 
 // every other allowed start and length.
 pub fn settle(answer: Game, yesterday: Game?, shown: List<Turn>, proposed: [Scrap]) -> Day {
   claim result.answer == answer and result.yesterday == yesterday and result.shown == shown
+  claim result.scraps_put_away == 0 and every i, position in result.positions { position == i }
 
   var gossip = proposed.filter(scrap => scrap.is_true(answer, yesterday))
   rivals = all_games(answer.children)
@@ -84,13 +91,58 @@ pub fn settle(answer: Game, yesterday: Game?, shown: List<Turn>, proposed: [Scra
   Day { answer, yesterday, shown, gossip, positions, scraps_put_away: 0 }
 }
 
+// Whether some other game would fit the exits and the gossip, were it not for this scrap.
+spec fn Day.needs(self, index: Int) -> Bool {
+  any rival: Game {
+    rival.children == @answer.children
+      and not rival.is_counted_like(@answer)
+      and has_exits(rival, @answer, @shown)
+      and every other, scrap in @gossip { other == index or scrap.is_true(rival, @yesterday) }
+  }
+}
+
 // Two scraps can each be spare while the other stays, so they're put away one at a time. The
 // earlier ones are usually the plainer, and go first.
 pub fn Day.without_spares(self) -> Day {
+  claim result.answer == @answer and result.yesterday == @yesterday and result.shown == @shown
+
+  // Every scrap that's left is needed. They're enough too, as they are for any Day.
+  claim every index in 0..result.gossip.size { result.needs(index) }
+
+  // No scrap is made up, moved or lost from the count.
+  claim every i, scrap in result.gossip {
+    any was in 0..@gossip.size {
+      @gossip[was] == scrap and @positions[was] == result.positions[i]
+    }
+  }
+
+  claim result.gossip.size + result.scraps_put_away == @gossip.size + @scraps_put_away
+
   rivals = all_games(@answer.children)
     .filter(game => not game.is_counted_like(@answer) and has_exits(game, @answer, @shown))
   var kept: List<Size> = List.filled_by(@gossip.size, index => index)
+  prove every index in 0..@gossip.size { kept.has(index) }
+  prove every rival in rivals { not fits_gossip(rival, @gossip, @yesterday) } by {
+    prove rival == play(@answer.children, rival.start, rival.beats)
+  }
+
   for index in 0..@gossip.size {
+    invariant kept.size <= @gossip.size and every one in kept { one < @gossip.size }
+    invariant every later in 0..kept.size {
+      every earlier in 0..later { kept[earlier] < kept[later] }
+    }
+
+    // What's kept still rules out every rival, and putting more away never makes a scrap spare.
+    invariant every rival in rivals {
+      any one in kept { not @gossip[one].is_true(rival, @yesterday) }
+    }
+
+    invariant every one in kept {
+      one >= index or any rival in rivals {
+        every other in kept { other == one or @gossip[other].is_true(rival, @yesterday) }
+      }
+    }
+
     others = kept.filter(other => other != index)
     is_spare =
       rivals.all(rival => others.any(other => not @gossip[other].is_true(rival, @yesterday)))

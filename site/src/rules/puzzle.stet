@@ -40,6 +40,9 @@ pub fn Puzzle.add_day(edit self, beats: Beats, shown: List<Turn>, proposed: [Scr
 }
 
 pub fn Puzzle.without_spares(self) -> Puzzle {
+  claim result.ring == @ring and result.days.size == @days.size
+  claim every i, day in @days { result.days[i] == day.without_spares() }
+
   Puzzle { ..self, days: @days.map(day => day.without_spares()) }
 }
 

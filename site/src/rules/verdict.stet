@@ -61,3 +61,13 @@ pub fn judge(day: Day, row: Row) -> Verdict {
 
   if day.fits(game, day.yesterday) { :solved } else { :contradicted }
 }
+
+// Less gossip never solves a row, unsolves one or lets a wrong one through.
+pub proof fn spares_change_no_verdict(day: Day, row: Row) {
+  require row.exits.size == day.answer.children
+  claim if day.without_spares() returns less
+      and judge(day, row) returns before
+      and judge(less, row) returns after {
+    after == before
+  }
+}
