@@ -122,9 +122,7 @@ pub fn Day.without_spares(self) -> Day {
     .filter(game => not game.is_counted_like(@answer) and has_exits(game, @answer, @shown))
   var kept: List<Size> = List.filled_by(@gossip.size, index => index)
   prove every index in 0..@gossip.size { kept.has(index) }
-  prove every rival in rivals { not fits_gossip(rival, @gossip, @yesterday) } by {
-    prove rival == play(@answer.children, rival.start, rival.beats)
-  }
+  prove every rival in rivals { not fits_gossip(rival, @gossip, @yesterday) }
 
   for index in 0..@gossip.size {
     invariant kept.size <= @gossip.size and every one in kept { one < @gossip.size }
