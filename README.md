@@ -53,6 +53,7 @@ These hold for every puzzle, in calls that return. The claims are in site/src/ru
 | A game's order is the one that rule 1 gives for its start and length, and no other order keeps that rule. | counting.stet, game.stet | |
 | Pip wins every game, and every rhyme has a start that lets Pip win. | game.stet, puzzle.stet | Choosing the ring, and how many days a week has. |
 | Every scrap of gossip is true, and no other start and length fits a day's clues. The whole table has one solution, even though gossip may refer to the day before. | day.stet, puzzle.stet | "True" is whatever `Scrap.is_true` says. That a sentence means the same is tested. |
+| With its spare scraps put away, a day has the same answer and printed exits, and every row gets the same mark. The scraps that are left settle it, and each is needed: without it, another game would fit. They're the day's own, in their order, and the rest are counted. What this table says of a day holds for that one too. | day.stet, puzzle.stet, verdict.stet | Which of two spares goes, the tellers, and that the page uses that day just while the switch is on. |
 | A new row prints the winner and the day's shown exits, and nothing else. With the gossip, that's enough to find the answer without the crown. | row.stet, setter.stet | Drawing the table and the gossip. |
 | A row never loses a printed exit, has a child going out twice, or has a length, a start or a square both chosen and crossed off. Writing, rubbing out, choosing and crossing off change no more than rules 5 and 13 allow. A game is out just when one of the crosses falls on it. | row.stet | Which row and entry a click or a key changes, that passing over an option leaves no trace, and counting the games that are left. |
 | A try is of the game that its start and length produce. Its stopping place is the first exit that can't agree with the printed exits or the crown, and the answer has none. Writing in a game that agrees puts its start, its length and every exit in the row. | trial.stet | Showing it as far as that place, crossing off its square and only then, and what ends it. |
@@ -66,12 +67,13 @@ A count always ends, and neither it nor the rigging can panic, short of running 
 
 ## What's only tested
 - **That no week changes.** All 9,999 weeks of each level are compared with a hash of how they were published. In each, no child stands twice in the ring, and a day has one to seven scraps. The gate runs that test natively, and page tests open only a few weeks, so after a new version of Stet, run `stet test --js site/src/rules/published.tests` too. Work that the first release saved still opens.
-- **That the sentences are true.** words/reader.tests is a player who goes by names and sentences alone, and shares no code with the page. For the first 52 weeks of each level, it holds each scrap's sentence against every start and length, and checks each hint from a blank row.
-- **That the screen is enough.** The same player solves a week of each level from what the page shows, and follows the hand through a game in each size of ring.
+- **That the sentences are true.** words/reader.tests is a player who goes by names and sentences alone, and shares no code with the page. For the first 52 weeks of each level, it holds each scrap's sentence against every start and length, and checks each hint from a blank row, with Less gossip off and on.
+- **That the screen is enough.** The same player solves a week of each level from what the page shows, with Less gossip off and on, and follows the hand through a game in each size of ring.
 - That following the hints solves a row, whatever was written in it, and that the chalk is right whichever of a game's exits are filled in.
-- **That a keyboard is enough.** Tab reaches each day's cells, rough book, hint and ring without turning to another day, and arrowing to an option is the same as picking it at once. Keys cross off and try, and the focus has somewhere to go when a try's button or the rough book goes.
+- **That a keyboard is enough.** Tab reaches each day's cells, switch, rough book, hint and ring without turning to another day, and arrowing to an option is the same as picking it at once. Keys cross off and try, and the focus has somewhere to go when a try's button or the rough book goes.
 - **Rules 15 and 16.** The same player follows every game of the first 12 weeks of each level, and has to stop at the same exit with the same words. On the page, a try is ended in each way, both before and after its result.
 - **Rule 17,** against a model that goes by the sentences, with generated weeks and crosses.
+- **Rules 19 to 21.** For the first 52 weeks of each level, the same player puts scraps away by their sentences, and has to be left with the same words, tellers and order. On the page, the switch is worked after a hint, during and after a try, on a solved week and from another tab.
 - That the scraps, the rough book, Hint and the ring are in sight together at 1280 by 800, on Monday of Seniors week 7. That takes a scroll down the page, which the ring follows.
 - **Rules 9 and 10,** and reading a typed week. Runs of typed numbers, arrows, levels and links are compared with a model after each move, and Back and Forward are tried on each kind of history.
 - That a solved week keeps each day's gossip, and has its stamp in sight at 1280 by 800.
@@ -79,7 +81,7 @@ A count always ends, and neither it nor the rigging can panic, short of running 
 - **Rule 12,** by pressing each child at every stage of a row.
 - All else that the page draws and does: the cells, the captions, taps, undo, saving, two tabs at once, the address, and the fit on a phone.
 
-The sound runs without error in a test, but nobody has listened to it. The spoken names of the chalk and the squares are tested, and so is that a try's result is a status, and that a refused week and an unreadable save are alerts, but the page hasn't been tried with a screen reader.
+The sound runs without error in a test, but nobody has listened to it. The spoken names of the chalk and the squares are tested, and so is that Less gossip is a switch, that a try's result is a status, and that a refused week and an unreadable save are alerts, but the page hasn't been tried with a screen reader.
 
 ## The code
 In site/src, rules/ has the puzzle, rules/proofs/ has its longer lemmas, words/ has its sentences, state/ has the vars and views/ draws them. The page tests are beside app.stet.
