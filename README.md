@@ -46,31 +46,36 @@ It's written in Stet, whose pages are experimental. It has only been tried in Ch
 21. Less gossip is off at first. It's one setting for every level, week and tab, which the browser remembers, and it isn't in the address.
 
 ## What's proved
-These hold for every puzzle, in calls that return. The claims are in site/src/rules. Rule 1 is written out in brief.stet, which shares no code with the count, and the count, the marking, the hand and the chalk are each held to it.
+These hold for every puzzle. The claims are in site/src/rules. Rule 1's way of counting is written out in brief.stet, which shares no code with the page's own count. The games, the marking, the hand and the chalk are each proved to follow it.
 
-| What's proved | Where | Where the proof stops, and tests take over |
+Three limits apply throughout:
+- The proofs are about the puzzle, and stop short of the screen. Drawing it, putting it into words, and what a click or a key does are only tested.
+- A scrap is "true" if the code's `Scrap.is_true` says so. That its sentence means the same is only tested.
+- Most of the proofs don't rule out a crash or a hang. Counting out is proved to finish, and neither it nor rigging a game can crash, short of running out of stack. Some things are checked as the page runs instead, such as that a ring has five to eight children, one of them Pip.
+
+| What's proved | Where | What's only tested |
 |-|-|-|
-| A game's order is the one that rule 1 gives for its start and length, and no other order keeps that rule. | counting.stet, game.stet | |
-| Pip wins every game, and every rhyme has a start that lets Pip win. | game.stet, puzzle.stet | Choosing the ring, and how many days a week has. |
-| Every scrap of gossip is true, and no other start and length fits a day's clues. The whole table has one solution, even though gossip may refer to the day before. | day.stet, puzzle.stet | "True" is whatever `Scrap.is_true` says. That a sentence means the same is tested. |
-| With its spare scraps put away, a day has the same answer and printed exits, and every row gets the same mark. The scraps that are left settle it, and each is needed: without it, another game would fit. They're the day's own, in their order, and the rest are counted. What this table says of a day holds for that one too. | day.stet, puzzle.stet, verdict.stet | Which of two spares goes, the tellers, and that the page uses that day just while the switch is on. |
-| A new row prints the winner and the day's shown exits, and nothing else. With the gossip, that's enough to find the answer without the crown. | row.stet, setter.stet | Drawing the table and the gossip. |
-| A row never loses a printed exit, has a child going out twice, or has a length, a start or a square both chosen and crossed off. Writing, rubbing out, choosing and crossing off change no more than rules 5 and 13 allow. A game is out just when one of the crosses falls on it. | row.stet | Which row and entry a click or a key changes, that passing over an option leaves no trace, and counting the games that are left. |
-| A try is of the game that its start and length produce. Its stopping place is the first exit that can't agree with the printed exits or the crown, and the answer has none. Writing in a game that agrees puts its start, its length and every exit in the row. | trial.stet | Showing it as far as that place, crossing off its square and only then, and what ends it. |
-| A row is marked as solved exactly when it's the answer, and then it's the order that its own start and length produce. A full row that's miscounted is marked at its first wrong exit. | verdict.stet | The captions, and stopping the show there. |
-| The show's script has every beat once and in order, on the child who has it. Its hand turns to that child's seat, and never back. | script.stet | Playing the script, and turning seats into angles. |
-| Given who's out and where a count begins, a child's chalk is just the beats up to 12 that land on them. | scene.stet | Working those two out from a row with gaps. |
-| There's a hint until a row is solved, and it never contradicts the answer. A scrap or a pair of exits that it cites does rule its lengths or starts out, lengths that it says have no game left have none, a start that it calls forced is forced, and a length that it calls the last one left is so. Taking it does what it says, spoils nothing that was right, and never puts the answer out. | hints.stet, day.stet | Putting it into words, the order of rule 17 and that its steps miss nothing, waiting for the day before, and that the hints come to an end. |
+| A game's order is the one that rule 1 gives for its start and length, and no other order keeps that rule. | counting.stet, game.stet | That the allowed lengths are 3 to 12. |
+| Pip wins every game, and every length has a start that lets Pip win. | game.stet, puzzle.stet | Choosing the ring, and how many days a week has. |
+| Every scrap of gossip is true. Only the answer fits both a day's gossip and its printed exits, even without Pip's crown. The whole table has one solution, though gossip may refer to the day before. | day.stet, puzzle.stet, row.stet | |
+| A new row prints the winner and the exits that the day's clues rely on, and nothing else. | row.stet, setter.stet | |
+| Less gossip changes no answer, printed exit or row's mark, and the rest of this table still holds with it on. The scraps that it leaves are the day's own, in their order, and it rightly counts those put away. | day.stet, puzzle.stet, verdict.stet | The tellers, and that scraps are put away just while the switch is on. |
+| Each scrap that Less gossip leaves rules out a game that the others allow. That game may be one that Pip loses, so a player who uses the crown can do without one of the scraps on most days. | day.stet | That this game has all the printed exits, since the claim and the code share that check. Which of two spares goes. |
+| A row never loses a printed exit, and nobody in it goes out twice. No length, start or square is both chosen and crossed off. Writing, rubbing out, choosing and crossing off change no more than rules 5 and 13 allow. A game is out just when its square, start or length is crossed off. | row.stet | Counting the games that are left, and that an option which the keys pass over leaves the row as it was. |
+| A try is of the game that its start and length produce. Its stopping place is the first exit that can't agree with the printed exits or the crown, so the answer is never stopped. Writing in a game that agrees puts its start, its length and every exit in the row. | trial.stet | That the hand stops at that place, that the square is crossed off then and only then, and what ends a try. |
+| A row is marked as solved exactly when it's the answer, and then it's the order that its own start and length produce. A full row that's miscounted is marked at its first wrong exit. | verdict.stet | That the hand stops at that exit. |
+| The hand is given every beat of a game once and in order, each on the child who has it. It's only ever told to turn clockwise. | script.stet | Playing those beats, and turning seats into angles. |
+| Given who's out and where a count begins, a child's chalk is just the beats up to 12 that land on them. | scene.stet | Working out who's out and where the count begins, from a row with gaps. |
+| There's a hint until a row is solved, and it never contradicts the answer. Taking it does what it says, spoils nothing that was right, and never crosses off the answer. | hints.stet | The order of rule 17 and that its steps miss nothing, waiting for the day before, and that the hints come to an end. |
+| A hint's reason is true. The scrap or exits that it cites do rule out what it crosses off. It's also right when it says that a length has no game left, that only one length is left, or where a rhyme has to start. | hints.stet, day.stet | |
 | A saved row comes back whole, with its crosses. Whatever was saved, the row has its printed exits, and names nobody outside the ring. | saved_row.stet | The JSON, the browser's storage, and which puzzle a save belongs to. |
-
-A count always ends, and neither it nor the rigging can panic, short of running out of stack. Other code's indexes and `require` lines are checked at run time wherever they aren't proved, and so is that a ring has five to eight children, one of them Pip.
 
 ## What's only tested
 - **That no week changes.** All 9,999 weeks of each level are compared with a hash of how they were published. In each, no child stands twice in the ring, and a day has one to seven scraps. The gate runs that test natively, and page tests open only a few weeks, so after a new version of Stet, run `stet test --js site/src/rules/published.tests` too. Work that the first release saved still opens.
 - **That the sentences are true.** words/reader.tests is a player who goes by names and sentences alone, and shares no code with the page. For the first 52 weeks of each level, it holds each scrap's sentence against every start and length, and checks each hint from a blank row, with Less gossip off and on.
 - **That the screen is enough.** The same player solves a week of each level from what the page shows, with Less gossip off and on, and follows the hand through a game in each size of ring.
 - That following the hints solves a row, whatever was written in it, and that the chalk is right whichever of a game's exits are filled in.
-- **That a keyboard is enough.** Tab reaches each day's cells, switch, rough book, hint and ring without turning to another day, and arrowing to an option is the same as picking it at once. Keys cross off and try, and the focus has somewhere to go when a try's button or the rough book goes.
+- **That a keyboard is enough.** Tab reaches each day's cells, switch, rough book, hint and ring without turning to another day, and arrowing to an option leaves the same row as picking it at once. (It doesn't yet leave the same steps to undo, or the same page if it passes the answer: see REVIEWS.md.) Keys cross off and try, and the focus has somewhere to go when a try's button or the rough book goes.
 - **Rules 15 and 16.** The same player follows every game of the first 12 weeks of each level, and has to stop at the same exit with the same words. On the page, a try is ended in each way, both before and after its result.
 - **Rule 17,** against a model that goes by the sentences, with generated weeks and crosses.
 - **Rules 19 to 21.** For the first 52 weeks of each level, the same player puts scraps away by their sentences, and has to be left with the same words, tellers and order. On the page, the switch is worked after a hint, during and after a try, on a solved week and from another tab.
