@@ -32,3 +32,31 @@ README.md names each of these, so they aren't counted as bugs.
 1. **Should Pip's crown count when judging what's spare?** The ticket says "I need every scrap that I'm shown". But the crown is in the table, and tries stop at it. For a player who uses it, 86% of the 3,600 days above still show a scrap that isn't needed, and 34% need no gossip at all. One is the ticket's own Friday of Seniors week 1, where only 7 beats from Joe fits the table. The ticket's cases leave the crown out, so counting it would change them.
 2. **Should Less gossip leave the fewest scraps?** On 12 of those days, fewer would do (rule 19). Thursday of Seniors week 83 keeps three, where Cal's and Dot's are enough.
 3. **Are the two limits on saves still acceptable?** Both are as README.md says, and an earlier ticket accepted them. An entry made two seconds before the browser was killed was lost without a word. One unreadable value in week 2 blanked week 1, with the notice.
+
+## 2027-01-08, a second look (7970ead)
+One more small bug: the page can jump under the pointer. I found no wrong puzzle, and no saved work that a player could lose. The code hasn't changed since the review above, so its two bugs and three questions still stand.
+
+### What I tried
+This was on the released site in Chromium, in places that the review above didn't go. Touch, screen sizes and contrast were emulated, and I used no real phone or screen reader.
+- The first 4,000 weeks of Infants, 3,000 of Juniors and 2,200 of Seniors, read from the screen with Less gossip off and on, against a new model. Each day had one answer, won by Pip, and kept just the scraps and tellers that rule 19 gives. No week repeated another.
+- Solving a row by touch. Leaving a typed week by a click or a tap on each of 11 controls, which changed no work. Pressing twice in one place, and a double click on "Write it in".
+- Ctrl+Z after the focused button is disabled, behind "How to play", and on a Russian layout. Redo after a tap that writes nothing.
+- Another tab changing the work while this one is frozen, or has been left in the middle of a try, or is then returned to by Back. Nothing was written over.
+- Storage that's blocked altogether, where the page plays and says that it can't save, and storage cleared during play.
+- Two tabs saving at once, on different weeks. One of the two changes was lost when a script made them within 2 ms, and never at 5 ms or more, so I don't count it.
+- The sound's notes, as sent to the browser: one for each beat, and none once it's off. Dark mode, high contrast, 320 wide, a phone on its side, and the names given to a screen reader.
+
+### Bugs
+**1. The page jumps when a long hint goes, so pressing Hint again can cross off the answer.**
+- Input: at 1280 by 800, with nothing saved, open Seniors week 7. Press Hint five times, and scroll to the foot of the page. Press Hint on its light bulb, and half a second later press again without moving the mouse.
+- Right: two hints, which write in 6 beats and then the start, Pip. Nobody scrolled, so the button should still be under the pointer.
+- Seen: the first press moves the whole notebook down 37 pixels. The second lands on Pip's name in the rough book, and crosses off the answer's start. It also clears the hint's words. The cross shows, and pressing the name again takes it back.
+- The squares jump too. Take two hints, scroll to the foot, and cross off 6 beats from Pip. The pointer is now on 6 beats from Mei, a row above.
+- It needs a scroll to the foot while a long hint is on show. Hint moved by 23 to 60 pixels at 1366 by 650, 1024 by 768 and 900 by 700 as well.
+
+### For the owner to decide
+Neither SPEC.md nor README.md rules these out, so they aren't counted as bugs.
+1. **Should pressing the level that's already picked do nothing?** Open Seniors week 7, and then a friend's link to Seniors week 1 in a second tab. Press "Seniors" in the first tab: it goes to week 1. Week 7's work is kept, but its steps to undo go, so a row that was just rubbed out can't be brought back. README.md does say that a link moves your place.
+2. **Should the page work in high contrast?** With forced colors and a light theme, the chalk, the ring's line and its arrows are near-white on white. Squares that are out with their start or length lose their shading, and look just like those that are left.
+3. **Should a try fit a phone on its side?** At 844 by 390, try 3 beats from Ben on Seniors week 9. The page scrolls to the ring, but its lowest children, the result and the buttons are below the screen, and take another scroll.
+4. **Should a day's spoken name say whether it's solved?** Monday's button and row heading are named just "Monday", ticked or not. The tick's "solved" is inside the button, where a screen reader may pass over it. The picked day's verdict is announced.
