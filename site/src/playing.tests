@@ -4,7 +4,7 @@
 //     Monday     4 beats from Pip   Fay, Ben, Gus, Ivy
 //     Tuesday    3 beats from Ben   Gus, Ben, Ivy, Fay
 //     Wednesday  8 beats from Pip   Ben, Ivy, Gus, Fay
-import test_tabs { BrowserTab, css }
+import test_tabs { BrowserTab, css, wait }
 
 // Fills in cells of a day's row, as in "Ben 2nd, Start Pip".
 pub fn fill(tab: BrowserTab, day: Str, cells: Str) {
@@ -69,3 +69,8 @@ pub fn try_game(tab: BrowserTab, game: Str) {
 
 // Reads the boxes above the ring.
 pub fn read_boxes(tab: BrowserTab) -> Text { tab.texts(css(".turn b")).join(" ") }
+
+pub fn scroll_to_foot(tab: BrowserTab) {
+  tab.scroll_by(css(".ring"), 0.0, 5000.0)
+  wait(500ms)
+}
