@@ -1,6 +1,8 @@
 // Nothing moves from under the pointer as a hint's words come, change or go.
-import test_tabs { BrowserTab, css, open_tab, wait }
-import ./playing { games_left, read_row, scroll_to_foot, square }
+import random
+import test_tabs { BoundingBox, BrowserTab, css, open_tab, wait }
+import ./playing { fill, games_left, read_row, scroll_to_foot, square }
+import ./playing { solve_monday, solve_tuesday }
 
 with test_tabs
 
@@ -43,4 +45,87 @@ test "pressing a square twice at the foot of the page takes its cross back" {
   })
 
   expect games_left(tab) == "32 games left"
+}
+
+// The narrow ones have the ring below Hint. In the tallest, the ring's side is the longer one.
+const windows = [
+  (1280, 800), (1366, 650), (900, 700), (1280, 880), (800, 1200), (390, 844), (320, 900),
+]
+
+// Where all that can be pressed is. The ring's children and buttons come and go within their boxes.
+fn places(tab: BrowserTab) -> List<BoundingBox> {
+  tab.bounding_boxes(css(".notebook :is(button, input), select, .turn, .ring, .buttons"))
+}
+
+// A click would first scroll to its target, so this only fires the event.
+fn expect_steady(tab: BrowserTab, pressed: Str) {
+  before = places(tab)
+  tab.fire_event(pressed, "click")
+  wait(100ms)
+  expect places(tab) == before
+}
+
+fn expect_words_in_the_clear(tab: BrowserTab) {
+  paper = tab.bounding_box(css(".notebook"))
+  (advice, caption) = (tab.bounding_box(css(".advice")), tab.bounding_box(css(".caption")))
+  expect not places(tab).any(place => place.overlaps(advice) or place.overlaps(caption))
+  expect advice.y + advice.height <= paper.y + paper.height
+}
+
+test "in any window and however it's scrolled, a hint's words move nothing that can be pressed" {
+  set_time_limit(5m)
+  seed = each(0..windows.size)
+  var rng = random.new(seed)
+  level = if windows[seed].1 == 880 { "infants" } else { "seniors" }
+  tab = open_tab("/?level={level}&week={if seed % 2 == 0 { 7 } else { 1 + rng.below(9999) }}")
+  tab.resize(windows[seed].0, windows[seed].1)
+
+  // The last two hints are left, since the page may go to the ring for a show.
+  while read_row(tab, 1).split(' ').list().count(cell => cell == "?") > 2 {
+    scroll_to_foot(tab)
+    if rng.below(3) == 0 { tab.scroll_by(css(".ring"), 0.0, -F64(rng.below(600))) }
+    expect_steady(tab, "Hint")
+    expect_words_in_the_clear(tab)
+    if rng.below(2) == 0 {
+      scroll_to_foot(tab)
+      expect_steady(tab, [square("12 beats from Pip"), "Cross off Pip", "Undo"][rng.below(3)])
+    }
+  }
+}
+
+test "the words of the hint that solved the week move nothing as they go" {
+  set_time_limit(120s)
+  tab = open_tab("/")
+  (width, height) = each((1280, 600), (320, 900))
+  tab.resize(width, height)
+  solve_monday(tab)
+  solve_tuesday(tab)
+  fill(tab, "Wednesday", "Ben 1st, Ivy 2nd, Start Pip, Beats 8")
+  tab.click("Hint")
+  tab.click("4th count")
+  scroll_to_foot(tab)
+  expect tab.is_visible("Caught out!") and tab.count(css(".advice")) == 1
+  expect_words_in_the_clear(tab)
+  before = tab.bounding_boxes(css(".scrap, .report, .ring"))
+  expect_steady(tab, "Count out Fay")
+  expect tab.count(css(".advice")) == 0
+    and tab.bounding_boxes(css(".scrap, .report, .ring")) == before
+}
+
+test "the buttons under the ring move nothing as they go with a hint or a cross" {
+  set_time_limit(120s)
+  tab = open_tab("/")
+  tab.resize(each(320, 360, 390), 1200)
+  solve_monday(tab)
+  solve_tuesday(tab)
+  tab.click("Skip")
+  scroll_to_foot(tab)
+  expect tab.is_visible("On to Wednesday")
+  expect_steady(tab, square("3 beats from Ben"))
+  tab.press_in(square("3 beats from Ben"), "x")
+  tab.press("t")
+  tab.click("Skip")
+  scroll_to_foot(tab)
+  expect tab.is_visible("Write it in")
+  expect_steady(tab, "Hint")
 }
