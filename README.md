@@ -44,6 +44,7 @@ It's written in Stet, whose pages are experimental. It has only been tried in Ch
 19. Two scraps can each be spare while the other stays. So they're weighed one at a time, first to last, each against those that haven't been put away, and it's the earlier that goes. That leaves no spare, but not always the fewest scraps that would do. The ticket left this choice open, and the earlier scraps are usually the plainer ones.
 20. Hints and verdicts go by the scraps on show, and nothing quotes one that's put away. Switching clears the last hint's words, in every tab. It never changes the work, what can be undone, a try, or which rows are solved.
 21. Less gossip is off at first. It's one setting for every level, week and tab, which the browser remembers, and it isn't in the address.
+22. A hint's words move nothing that can be pressed, as they come, change or go, however the page is scrolled. It keeps room for the longest hint, and for the longest caption under the ring. The page may still go to the ring for a show, and the hint that solves a week takes Hint and the rough book away.
 
 ## What's proved
 These hold for every puzzle. The claims are in site/src/rules. Rule 1's way of counting is written out in brief.stet, which shares no code with the page's own count. The games, the marking, the hand and the chalk are each proved to follow it.
@@ -79,6 +80,7 @@ Three limits apply throughout:
 - **Rules 15 and 16.** The same player follows every game of the first 12 weeks of each level, and has to stop at the same exit with the same words. On the page, a try is ended in each way, both before and after its result.
 - **Rule 17,** against a model that goes by the sentences, with generated weeks and crosses.
 - **Rules 19 to 21.** For the first 52 weeks of each level, the same player puts scraps away by their sentences, and has to be left with the same words, tellers and order. On the page, the switch is worked after a hint, during and after a try, on a solved week and from another tab.
+- **Rule 22.** Every control's place is compared before and after hints, crosses and undos, in eight windows from 310 to 1366 wide. No hint in the first 52 weeks of each level has more letters than the one that room is kept for.
 - That the scraps, the rough book, Hint and the ring are in sight together at 1280 by 800, on Monday of Seniors week 7. That takes a scroll down the page, which the ring follows.
 - **Rules 9 and 10,** and reading a typed week. Runs of typed numbers, arrows, levels and links are compared with a model after each move, and Back and Forward are tried on each kind of history.
 - That a solved week keeps each day's gossip, and has its stamp in sight at 1280 by 800.

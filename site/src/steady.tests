@@ -50,6 +50,7 @@ test "pressing a square twice at the foot of the page takes its cross back" {
 // The narrow ones have the ring below Hint. In the tallest, the ring's side is the longer one.
 const windows = [
   (1280, 800), (1366, 650), (900, 700), (1280, 880), (800, 1200), (390, 844), (320, 900),
+  (310, 1000),
 ]
 
 // Where all that can be pressed is. The ring's children and buttons come and go within their boxes.

@@ -2,10 +2,12 @@
 import icons { Icon }
 import ../state/satchel
 import ../state/sheet
+import ../words/advice { longest_hint, longest_solving_hint }
 import ../words/names { weekday }
 import ../words/quotes { quote }
 import ./figures { Portrait }
 import ./report { Stamp }
+import ./room { Room }
 import ./rough_book { RoughBook }
 
 // A solved week's stamp goes above the scraps, where no number of them can push it out of sight.
@@ -33,10 +35,10 @@ pub view GossipBoard() {
           <Icon name={icons.lightbulb}/>
           "Hint"
         </button>
-        <Advice/>
+        <Advice longest={longest_hint}/>
       </div>
-    } else if sheet.advice is not none {
-      <Advice/>
+    } else {
+      <Advice longest={longest_solving_hint}/>
     }
   </section>
 }
@@ -53,10 +55,10 @@ view LessGossipSwitch() {
   </label>
 }
 
-view Advice() {
-  <div role="status">
+view Advice(longest: Str) {
+  <Room class="advice-room" longest={longest} role="status">
     if sheet.advice is some(advice) { <p class="advice">{advice}</p> }
-  </div>
+  </Room>
 }
 
 view ScrapOfPaper(index: Size) {

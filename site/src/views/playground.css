@@ -1,4 +1,11 @@
-.playground { display: grid; grid-template-columns: minmax(0, 1fr); gap: 0.5rem; text-align: center; }
+.playground {
+  container: playground / inline-size;
+  display: grid;
+  grid-template-columns: minmax(0, 1fr);
+  gap: 0.5rem;
+  text-align: center;
+}
+
 .turns { display: flex; justify-content: center; gap: 0.3rem; }
 
 .turn {
@@ -22,11 +29,17 @@
 .turn.tried { color: var(--chalk-pink); opacity: 1; cursor: default; }
 .turn[aria-pressed="true"] { border: 2px solid var(--chalk-yellow); }
 
-.words { min-height: 3.4rem; align-content: center; }
-.words p { font: 1.2rem / 1.3 var(--font-heading); text-wrap: balance; }
+.words { min-height: 3.4rem; font: 1.2rem / 1.3 var(--font-heading); }
+.words > :global(div) { align-content: center; }
+.words p { text-wrap: balance; }
 .rhyme span { color: var(--chalk-faint); font-size: 1.3rem; font-style: italic; }
 .rhyme .now { color: var(--chalk-yellow); text-decoration: underline 3px; text-underline-offset: 5px; }
-.buttons { display: flex; flex-wrap: wrap; justify-content: center; gap: 0.6rem; outline: none; }
+.buttons { display: flex; flex-wrap: wrap; place-content: start center; gap: 0.6rem; outline: none; }
+
+/* These buttons come and go, so where they may need a second line, it's always kept. */
+@container playground (max-width: 24rem) {
+  .buttons { min-height: calc(2 * var(--control-height) + 0.6rem); }
+}
 
 .slip {
   display: grid;

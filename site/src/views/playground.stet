@@ -5,12 +5,13 @@ import ../rules/trial { Trial }
 import ../state/sheet
 import ../state/show
 import ../state/voice
-import ../words/captions { caption, trial_result }
+import ../words/captions { caption, longest_caption, trial_result }
 import ../words/names { ordinal, weekday }
 import ../words/rhymes { rhyme }
 import ../words/squares { name_game }
 import ./cells { BeatsCell, StartCell }
 import ./ring { Ring }
+import ./room { Room }
 import ./rough_book { square_id }
 
 pub view Playground() {
@@ -58,7 +59,7 @@ view CountSlip() {
 // A screen reader hears the verdict at once, and isn't made to listen to every beat. A try's result
 // waits for the hand, since one that's cut short has none.
 view Caption() {
-  <div class="words">
+  <Room class="words" longest={longest_caption}>
     if show.frame is some(frame) {
       <p class="rhyme">
         for i, word in rhyme(frame.game.beats) key i {
@@ -76,7 +77,7 @@ view Caption() {
         {caption(sheet.puzzle, sheet.today, sheet.row, sheet.shown_turn)}
       }
     </p>
-  </div>
+  </Room>
 }
 
 view ActButton() {

@@ -1,6 +1,15 @@
 .heading { display: grid; grid-template-columns: auto 1fr auto; align-items: center; gap: 0 0.75rem; margin-bottom: 0.4rem; }
 h3 { margin: 0; font: 700 1.1rem var(--font-heading); }
-.games-left { margin: 0; color: var(--pen); font: italic 1.1rem var(--font-heading); }
+
+/* However the count reads, it takes the same room, so the squares stay where they are. */
+.games-left {
+  contain: inline-size;
+  min-width: 5.5em;
+  margin: 0;
+  color: var(--pen);
+  font: italic 1.1rem var(--font-heading);
+  white-space: nowrap;
+}
 
 .tools { display: flex; overflow: hidden; border: 2px solid var(--pen); border-radius: 6px; }
 .tools button { padding: 0.2rem 0.55rem; border-radius: 0; color: var(--pen); font-size: 0.9rem; font-weight: 700; outline-offset: -4px; }

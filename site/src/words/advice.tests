@@ -7,7 +7,7 @@ import ../rules/samples { filled_row, sample_day, sample_puzzle, week_on_show }
 import ../rules/saved_row { SavedRow }
 import ../rules/setter { set_puzzle }
 import ../rules/verdict { judge }
-import ./quotes { quote }
+import ./quotes { cite, quote }
 import ./reader { Guess, all_guesses, count_out, places }
 
 // Takes hints until there are none, by when the row has to be solved.
@@ -88,6 +88,22 @@ test "each hint cites the scrap that rules its lengths out" {
     "Ada says, “That rhyme had an even number of beats. I marched to it.” So it can’t be 3, 5, 7, 9 or 11.",
     "Cal says, “There were fewer than 5 beats. Cross my heart.” So it can’t be 6, 8, 10 or 12.",
   ]
+}
+
+test "no hint or citation is longer than the one that the page keeps room for" {
+  set_time_limit(120s)
+  level = each(Level.infants, Level.juniors, Level.seniors)
+  for week in 1..=52 {
+    puzzle = set_puzzle(level, week)
+    for today, day in puzzle.days {
+      hints = follow_hints(puzzle, today, Row(day))
+      expect hints.all(hint => hint.char_count() <= longest_hint.char_count())
+      expect hints[hints.size - 1].char_count() <= longest_solving_hint.char_count()
+      for scrap in 0..day.gossip.size {
+        expect cite(puzzle, today, scrap).char_count() <= longest_citation.char_count()
+      }
+    }
+  }
 }
 
 fn bare_words(text: Str) -> List<Text> {

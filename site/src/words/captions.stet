@@ -6,8 +6,10 @@ import ../rules/scene { scene_at }
 import ../rules/trial { Trial }
 import ../rules/verdict { completed_game, judge }
 import ./names { ordinal, weekday }
-import ./quotes { cite }
+import ./quotes { cite, longest_citation }
 import ./squares { name_game }
+
+pub const longest_caption = "That counts out properly, but {longest_citation}"
 
 // Gives the verdict on a row that's complete, and otherwise says what to do at this turn.
 pub fn caption(puzzle: Puzzle, today: Size, row: Row, turn: Turn) -> Text {

@@ -25,6 +25,10 @@ pub fn quote(puzzle: Puzzle, day: Size, index: Size) -> Quote {
   Quote { teller: onlookers[(day * 2 + position) % onlookers.size], text }
 }
 
+// The page keeps room for this much, in a hint and in a caption.
+pub const longest_citation =
+  "Mei says, “It was 2 beats longer than Wednesday’s. Or was it 2 shorter?”"
+
 pub fn cite(puzzle: Puzzle, day: Size, index: Size) -> Text {
   said = quote(puzzle, day, index)
   "{said.teller.label} says, “{said.text}”"
