@@ -1,4 +1,5 @@
 // Keys change a closed select at each option that they pass.
+import random
 import test_tabs { BrowserTab, css, open_tab }
 import ./playing { fill, read_row }
 
@@ -70,4 +71,59 @@ test "a second pick keeps a cross that was made while the cell kept the focus" {
   tab.fire_event("Cross off 9", "click")
   tab.press("down")
   expect read_work(tab) == ("? 1st 3rd Won ? ? ?", ["9"])
+}
+
+// Redoes all that it can, and then gives the work at each step back to the first.
+fn read_steps(tab: BrowserTab) -> List<(Text, List<Text>)> {
+  var steps: List<(Text, List<Text>)> = [read_work(tab)]
+  for way in ["Redo", "Undo"] {
+    while tab.is_enabled(way) {
+      tab.click(way)
+      steps.push(read_work(tab))
+    }
+  }
+
+  steps
+}
+
+type Ending = leave | press | undo | cross | other_tab
+
+fn end_run(tab: BrowserTab, cell: Str, ending: Ending) {
+  match ending {
+    :leave => tab.press_in(cell, "tab")
+    :press => tab.fire_event(cell, "pointerdown")
+    :undo => tab.press_in(cell, "ctrl+z")
+    :cross => tab.fire_event("Cross off 9", "click")
+    :other_tab => tab.store(:local, "tables", `{"infants 1":[{"exits":[1,0,2],"beats":7}]}`)
+  }
+}
+
+test "however runs of keys go and end, the steps to undo and redo are those of picking at once" {
+  set_time_limit(120s)
+  var rng = random.new(each(0..12)), cell: Text = "Ivy on Monday"
+  (keyed, direct) = (open_half_done("keyed"), open_half_done("direct"))
+  for _ in 0..5 {
+    if rng.below(2) == 0 {
+      cell = "{["Ben", "Gus", "Ivy", "Start", "Beats"][rng.below(5)]} on Monday"
+    }
+
+    // Half of the runs come back as far as they went, and a Redo that isn't there ends none.
+    (there, back) = if rng.below(3) == 0 { ("up", "down") } else { ("down", "up") }
+    distance = 1 + rng.below(3)
+    for _ in 0..distance { keyed.press_in(cell, there) }
+    if keyed.is_disabled("Redo") { keyed.press("ctrl+shift+z") }
+    for _ in 0..if rng.below(2) == 0 { distance } else { rng.below(distance) } { keyed.press(back) }
+    if keyed.value(cell) != direct.value(cell) {
+      direct.type(cell, keyed.texts(css("[aria-label='{cell}'] [value='{keyed.value(cell)}']"))[0])
+    }
+
+    for way in ["Undo", "Redo"] { expect keyed.is_enabled(way) == direct.is_enabled(way) }
+    ending = [Ending.leave, :press, :undo, :undo, :cross, :other_tab][rng.below(6)]
+    end_run(keyed, cell, ending)
+    direct.press_in(cell, "tab")
+    end_run(direct, cell, ending)
+    expect read_work(keyed) == read_work(direct)
+  }
+
+  expect read_steps(keyed) == read_steps(direct)
 }
