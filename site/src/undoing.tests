@@ -64,3 +64,14 @@ test "arrowing away and back adds no step" {
   tab.press("ctrl+z")
   expect read_row(tab, 1) == "? 1st ? Won ? ? ?"
 }
+
+test "arrowing away and back keeps what could be redone" {
+  tab = open_tab("/")
+  fill(tab, "Monday", "Ben 2nd, Beats 5, Start Fay")
+  for key in ["ctrl+z", "ctrl+z", "down"] { tab.press_in("Gus on Monday", key) }
+  expect tab.is_disabled("Redo")
+  for key in ["up", "ctrl+shift+z", "ctrl+shift+z"] { tab.press(key) }
+  expect read_row(tab, 1) == "2nd 1st ? Won ? Fay 5"
+  for _ in 0..3 { tab.press("ctrl+z") }
+  expect read_row(tab, 1) == "? 1st ? Won ? ? ?" and tab.is_disabled("Undo")
+}

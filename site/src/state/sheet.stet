@@ -38,13 +38,17 @@ pub var advice: Text? = none
 // A pick in one of these cells can rub out another child's exit, or a cross.
 type Cell = exit(Seat) | start | beats
 
-// The cell that the player is picking in, and the row as it was before they began.
-var picking: (Cell, Row)? = none
+// A run of picks in one cell, with the rows as they were before it began.
+data Run { cell: Cell, rows: List<Row> }
+
+// The run that's going on. It only joins the history when it's over, since it may come to nothing.
+var picking: Run? = none
+live has_picked = @picking is some(run) and run.rows != @rows
 
 var history = undo.History<List<Row>>.new()
 
-pub live can_undo = @history.can_undo()
-pub live can_redo = @history.can_redo()
+pub live can_undo = @history.can_undo() or @has_picked
+pub live can_redo = @history.can_redo() and not @has_picked
 pub live day = @puzzle.days[@today]
 pub live row = @rows[@today]
 pub live verdicts = List.filled_by(@rows.size, i => judge(@puzzle.days[i], @rows[i]))
@@ -87,7 +91,7 @@ task follow_other_tabs {
   saved = satchel.load_rows(@choice, @whole_puzzle)
   if saved == @rows { return }
   @rows = saved
-  @history.clear()
+  forget_steps()
   look_afresh()
 }
 
@@ -115,8 +119,13 @@ pub fn open(chosen: Choice) {
   resume()
 }
 
-fn resume() {
+fn forget_steps() {
+  @picking = none
   @history.clear()
+}
+
+fn resume() {
+  forget_steps()
   address.show(@choice)
   satchel.bookmark(@choice)
   @today = @next_unsolved else 0
@@ -169,16 +178,21 @@ pub fn pick_beats(beats: Beats?) { pick(:beats, it => it.choose_beats(beats)) }
 
 // Keys pick each option that they pass, so a pick replaces the one before it in the same cell.
 fn pick(cell: Cell, make_change: fn(edit Row)) {
-  before = if @picking is some((latest, was)) and latest == cell { copy was } else { copy @row }
-  change(it => {
-    it = before
-    make_change(edit it)
+  if @picking?.cell != cell { finish_picking() }
+  run = copy @picking else Run { cell, rows: @rows }
+  act_out_if_solved(() => {
+    @rows = run.rows
+    make_change(edit @rows[@today])
+    keep_work()
   })
 
-  @picking = (cell, before)
+  @picking = run
 }
 
-pub fn finish_picking() { @picking = none }
+pub fn finish_picking() {
+  if @picking is some(run) and @has_picked { @history.record(run.rows) }
+  @picking = none
+}
 
 pub fn toggle_cross(cross: Cross) { change(it => it.toggle_cross(cross)) }
 
@@ -210,28 +224,37 @@ pub fn take_hint() {
   @advice = explain(hint, @puzzle, @today)
 }
 
-fn change(make_change: fn(edit Row)) {
+fn change(make_change: fn(edit Row)) { act_out_if_solved(() => record(make_change)) }
+
+fn act_out_if_solved(work: fn()) {
   show.stop()
   was_solved = @verdict is :solved
-  record(make_change)
+  work()
   if @verdict is :solved and not was_solved { act_out() }
 }
 
 fn record(make_change: fn(edit Row)) {
   finish_picking()
-  @advice = none
   index = @today
   @history.change(edit @rows, it => make_change(edit it[index]))
+  keep_work()
+}
+
+fn keep_work() {
+  @advice = none
   satchel.save_rows(@choice, @rows)
 }
 
 pub fn undo_change() {
+  finish_picking()
   before = copy @rows
   @history.undo(edit @rows)
   show_difference(before)
 }
 
 pub fn redo_change() {
+  if not @can_redo { return }
+  finish_picking()
   before = copy @rows
   @history.redo(edit @rows)
   show_difference(before)
