@@ -46,6 +46,8 @@ It's written in Stet, whose pages are experimental. It has only been tried in Ch
 21. Less gossip is off at first. It's one setting for every level, week and tab, which the browser remembers, and it isn't in the address.
 22. A hint's words move nothing that can be pressed, as they come, change or go, however the page is scrolled. It keeps room for the longest hint, and for the longest caption under the ring. The page may still go to the ring for a show, and the hint that solves a week takes Hint and the rough book away.
 23. A run of picks in one cell is one step to undo and redo, as if its last option had been picked at once. It ends when the cell is left or pressed with the pointer, at an undo, or at any other change. A run that ends where it began adds no step, and what could be redone still can.
+24. A pick made by keys in a closed cell never scrolls the page, even if it solves the row. The hand still acts the game out. Solving in any other way, such as by mouse, by finger or from a cell's open list, goes to the ring.
+25. What a square does stays as it was picked while that week is open, even if the week is solved meanwhile.
 
 ## What's proved
 These hold for every puzzle. The claims are in site/src/rules. Rule 1's way of counting is written out in brief.stet, which shares no code with the page's own count. The games, the marking, the hand and the chalk are each proved to follow it.
@@ -77,12 +79,13 @@ Three limits apply throughout:
 - **That the sentences are true.** words/reader.tests is a player who goes by names and sentences alone, and shares no code with the page. For the first 52 weeks of each level, it holds each scrap's sentence against every start and length, and checks each hint from a blank row, with Less gossip off and on.
 - **That the screen is enough.** The same player solves a week of each level from what the page shows, with Less gossip off and on, and follows the hand through a game in each size of ring.
 - That following the hints solves a row, whatever was written in it, and that the chalk is right whichever of a game's exits are filled in.
-- **That a keyboard is enough.** Tab reaches each day's cells, switch, rough book, hint and ring without turning to another day, and arrowing to an option leaves the same row as picking it at once. (It doesn't yet leave the same page if it passes the answer: see REVIEWS.md.) Keys cross off and try, and the focus has somewhere to go when a try's button or the rough book goes.
+- **That a keyboard is enough.** Tab reaches each day's cells, switch, rough book, hint and ring without turning to another day, and arrowing to an option leaves the same row as picking it at once. Keys cross off and try, and the focus has somewhere to go when a try's button or the rough book goes.
 - **Rules 15 and 16.** The same player follows every game of the first 12 weeks of each level, and has to stop at the same exit with the same words. On the page, a try is ended in each way, both before and after its result.
 - **Rule 17,** against a model that goes by the sentences, with generated weeks and crosses.
 - **Rules 19 to 21.** For the first 52 weeks of each level, the same player puts scraps away by their sentences, and has to be left with the same words, tellers and order. On the page, the switch is worked after a hint, during and after a try, on a solved week and from another tab.
 - **Rule 22.** Every control's place is compared before and after hints, crosses and undos, in eight windows from 310 to 1366 wide. No hint in the first 52 weeks of each level has more letters than the one that room is kept for.
 - **Rule 23.** Drawn runs of keys, ended in each way, have to leave the same steps to undo and redo as picking at once does in another browser.
+- **Rules 24 and 25.** Keys go through all the options of a week's last cell and back, in the table and beside the ring, in five windows. The scroll and the cell's place mustn't change on the way, and the screen has to end as it began.
 - That the scraps, the rough book, Hint and the ring are in sight together at 1280 by 800, on Monday of Seniors week 7. That takes a scroll down the page, which the ring follows.
 - **Rules 9 and 10,** and reading a typed week. Runs of typed numbers, arrows, levels and links are compared with a model after each move, and Back and Forward are tried on each kind of history.
 - That a solved week keeps each day's gossip, and has its stamp in sight at 1280 by 800.

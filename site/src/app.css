@@ -23,6 +23,7 @@ hgroup p { color: var(--chalk-faint); }
 main {
   display: grid;
   grid-template-columns: minmax(0, 1.12fr) minmax(0, 1fr);
+  grid-template-rows: 1fr;
   align-items: start;
   gap: 1.25rem 2rem;
 }

@@ -1,6 +1,7 @@
 import widgets/shortcuts { Command }
 import widgets/tooltips
 import ./state/sheet
+import ./state/viewport
 import ./views/erasers { Erasers }
 import ./views/exit_table { ExitTable }
 import ./views/gossip_board { GossipBoard }
@@ -37,7 +38,7 @@ view Page() {
       <div class="controls"><WeekPicker/><Help/></div>
     </header>
     <LossNotice/>
-    <main key={(sheet.choice.level, sheet.choice.week)}>
+    <main key={(sheet.choice.level, sheet.choice.week)} style.min-height="{viewport.least_height}px">
       <div class="notebook">
         <section>
           <header><h2>"Who went out when"</h2><Erasers/></header>

@@ -38,8 +38,8 @@ pub var advice: Text? = none
 // A pick in one of these cells can rub out another child's exit, or a cross.
 type Cell = exit(Seat) | start | beats
 
-// A run of picks in one cell, with the rows as they were before it began.
-data Run { cell: Cell, rows: List<Row> }
+// A run of picks in one cell, with the rows and the ring's turn as they were before it began.
+data Run { cell: Cell, rows: List<Row>, turn: Turn }
 
 // The run that's going on. It only joins the history when it's over, since it may come to nothing.
 var picking: Run? = none
@@ -179,9 +179,10 @@ pub fn pick_beats(beats: Beats?) { pick(:beats, it => it.choose_beats(beats)) }
 // Keys pick each option that they pass, so a pick replaces the one before it in the same cell.
 fn pick(cell: Cell, make_change: fn(edit Row)) {
   if @picking?.cell != cell { finish_picking() }
-  run = copy @picking else Run { cell, rows: @rows }
+  run = copy @picking else Run { cell, rows: @rows, turn: @turn }
   act_out_if_solved(() => {
     @rows = run.rows
+    @turn = run.turn
     make_change(edit @rows[@today])
     keep_work()
   })

@@ -16,12 +16,16 @@ pub var trial: Trial? = none
 // This is the trial once the hand has reached its last beat, or has skipped there.
 pub live result = if @trial is some(trial) and is_at_end(@frame, trial) { trial } else { none }
 
+// Whether the page should go to the ring for the game that's being acted out.
+pub var wants_ring_in_view = false
+
 const last_beat_pause = 900ms
 
 // Acts out a game as far as the end of one turn.
 pub action start(game: Game, last_turn: Turn) {
   restart if running
 
+  @wants_ring_in_view = true
   for beat in script(game).filter(it => it.turn <= last_turn) {
     @frame = Frame { game, beat }
     is_last = beat.number == game.beats
@@ -31,6 +35,8 @@ pub action start(game: Game, last_turn: Turn) {
 
   @frame = none
 }
+
+pub fn leave_page_alone() { @wants_ring_in_view = false }
 
 pub fn try_out(tried: Trial) {
   @trial = tried

@@ -2,6 +2,7 @@
 import icons { Icon }
 import ../rules/counting { Beats, Seat, all_lengths }
 import ../state/sheet
+import ../state/viewport
 import ../words/names { ordinal, weekday }
 
 pub view ExitCell(day: Size, seat: Seat) {
@@ -52,6 +53,14 @@ pub view BeatsCell(day: Size, label: Str) {
 view Blank(day: Size, label: Str, written: Size?, children: view(), on.pick: Size?) {
   live text = written.map(n => "{n}") else ""
 
+  // Whether a key is down that picks in the closed cell, and doesn't open its list.
+  var is_keyed = false
+
+  fn finish_picking() {
+    @is_keyed = false
+    sheet.finish_picking()
+  }
+
   fn pick(chosen: Str) {
     sheet.turn_to(day)
     on.pick(if chosen.to_int() is some(number) { Size.of(number) } else { none })
@@ -64,9 +73,11 @@ view Blank(day: Size, label: Str, written: Size?, children: view(), on.pick: Siz
     tabindex={if day == sheet.today { 0 } else { -1 }}
     value={@text}
     on.focus={sheet.turn_to(day)}
-    on.change={pick(value)}
-    on.pointerdown={sheet.finish_picking()}
-    on.blur={sheet.finish_picking()}
+    on.keydown={@is_keyed = not event.alt and event.key is not " " | "Enter" | "F4"}
+    on.keyup={@is_keyed = false}
+    on.change={if @is_keyed { viewport.without_scrolling(() => pick(value)) } else { pick(value) }}
+    on.pointerdown={finish_picking()}
+    on.blur={finish_picking()}
   >
     <option value="">"?"</option>
     children()

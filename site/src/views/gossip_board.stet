@@ -28,8 +28,8 @@ pub view GossipBoard() {
         "{count.with_noun("spare scrap is", "spare scraps are")} put away."
       </p>
     }
+    <RoughBook/>
     if not sheet.is_week_solved {
-      <RoughBook/>
       <div class="hint">
         <button disabled={sheet.verdict is :solved} on.click={sheet.take_hint()}>
           <Icon name={icons.lightbulb}/>

@@ -16,7 +16,7 @@ import ./rough_book { square_id }
 
 pub view Playground() {
   task bring_show_into_view {
-    run while show.frame is not none
+    run while show.frame is not none and show.wants_ring_in_view
     restart on show.trial
 
     Window.scroll_into_view("playground")

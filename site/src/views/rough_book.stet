@@ -33,6 +33,8 @@ pub view RoughBook() {
     }
   }
 
+  // It hides itself, so that it keeps its tool and its cursor in case the week is unsolved again.
+  if sheet.is_week_solved { return }
   <div class="rough-book">
     <div class="heading">
       <h3>"Rough book"</h3>
