@@ -38,8 +38,9 @@ function connect(chromium) {
   }
 }
 
-async function openTab(command, origin) {
-  const { targetId } = await command("Target.createTarget", { url: "about:blank" })
+async function openTab(command, url, media) {
+  const { browserContextId } = await command("Target.createBrowserContext")
+  const { targetId } = await command("Target.createTarget", { url: "about:blank", browserContextId })
   const { sessionId } = await command("Target.attachToTarget", { targetId, flatten: true })
   const send = (method, params) => command(method, params, sessionId)
 
@@ -51,17 +52,15 @@ async function openTab(command, origin) {
     return reply.result.value
   }
 
-  async function openAfresh() {
-    await send("Page.navigate", { url: "about:blank" })
-    await send("Storage.clearDataForOrigin", { origin, storageTypes: "all" })
-    await send("Page.navigate", { url: origin })
-    while (!(await run(() => document.querySelector("main") !== null))) await sleep(50)
-  }
-
-  return { send, run, openAfresh }
+  await send("Emulation.setDeviceMetricsOverride", { width: 1280, height: 1000, deviceScaleFactor: 1, mobile: false })
+  await send("Emulation.setEmulatedMedia", { features: Object.entries(media).map(([name, value]) => ({ name, value })) })
+  await send("Page.navigate", { url })
+  while (!(await run(() => document.querySelector("main") !== null))) await sleep(50)
+  return { send, run }
 }
 
-export async function withTab(use) {
+// `use` is given a function that opens the page with some media features, and nothing saved.
+export async function withChromium(use) {
   const server = createServer(serve).listen(0, "127.0.0.1")
   await once(server, "listening")
   const profile = await mkdtemp(join(tmpdir(), "chromium-"))
@@ -76,7 +75,7 @@ export async function withTab(use) {
   const command = connect(chromium)
   try {
     await Promise.race([
-      openTab(command, `http://127.0.0.1:${server.address().port}`).then(use),
+      use(media => openTab(command, `http://127.0.0.1:${server.address().port}`, media)),
       ended.then(() => Promise.reject(new Error("Chromium ended too soon"))),
     ])
   } finally {
