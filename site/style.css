@@ -52,3 +52,7 @@ button.chalk:is(.bright, [aria-pressed="true"]):enabled {
 }
 
 button.chalk:disabled { opacity: 0.4; }
+
+@media (forced-colors: active) {
+  button.chalk { outline-color: Highlight; }
+}

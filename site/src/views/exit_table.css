@@ -48,3 +48,7 @@
   .exit-table th:first-child { width: 2.4rem; }
   .day { flex-direction: column; justify-content: center; gap: 0; padding: 0; }
 }
+
+@media (forced-colors: active) {
+  .right, .wrong { color: inherit; }
+}

@@ -59,3 +59,9 @@
   .playground { position: sticky; top: 0.5rem; }
   .slip { display: none; }
 }
+
+/* Stet's look lets a pressed button keep its own colors, which here would be chalk. */
+@media (forced-colors: active) {
+  .turn { forced-color-adjust: auto; }
+  .turn[aria-pressed="true"] { border-color: Highlight; }
+}

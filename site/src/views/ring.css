@@ -51,3 +51,17 @@
 @media (prefers-reduced-motion: reduce) {
   .player, .body, .hand { transition: none; }
 }
+
+/* Forced colors take the tarmac away, but leave a drawing's colors as they are. */
+@media (forced-colors: active) {
+  .line { stroke: CanvasText; opacity: 1; }
+  .retraced { display: none; }
+  .unknown, .trying, .exit, .beats text { fill: CanvasText; opacity: 1; }
+  .exit { stroke: Canvas; }
+  .beats .ruled_out text { fill: GrayText; opacity: 1; }
+  .beats .chosen circle { fill: CanvasText; }
+  .beats .chosen text { fill: Canvas; }
+  .player.pointed_at .halo { fill: transparent; stroke: CanvasText; stroke-width: 3; stroke-dasharray: 8 6; }
+  .player:focus-visible .halo { stroke: Highlight; stroke-width: 5; }
+  .out .body { opacity: 1; }
+}

@@ -58,3 +58,21 @@ h3 { margin: 0; font: 700 1.1rem var(--font-heading); }
   .tools button { padding-block: 0.45rem; }
   .games button { height: 2rem; }
 }
+
+/* Forced colors drop a gradient or a shadow, unless the button gives all of its own colors. */
+@media (forced-colors: active) {
+  .games :is(.out, [aria-pressed="true"]) {
+    forced-color-adjust: none;
+    border-color: ButtonText;
+    color: CanvasText;
+    outline-color: Highlight;
+  }
+
+  .games [aria-pressed="true"] { background: linear-gradient(to top left, Canvas 47%, CanvasText 49% 51%, Canvas 53%); }
+  .games .out { background: repeating-linear-gradient(135deg, Canvas 0 6px, CanvasText 6px 7.5px); }
+  .games .crossed { background: Canvas; }
+  .crossed::after { color: inherit; }
+  .games .square[aria-current] { border: 3px solid Highlight; box-shadow: none; }
+  .games .square[aria-current]:not(.out) { background: Canvas; }
+  .games .square:focus-visible { position: relative; outline-width: 3px; outline-offset: 1px; }
+}
