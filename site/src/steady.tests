@@ -116,12 +116,15 @@ test "the words of the hint that solved the week move nothing as they go" {
 test "the buttons under the ring move nothing as they go with a hint or a cross" {
   set_time_limit(120s)
   tab = open_tab("/")
-  tab.resize(each(320, 360, 390), 1200)
+  tab.resize(each(320, 360, 390, 430), 1200)
   solve_monday(tab)
   solve_tuesday(tab)
   tab.click("Skip")
   scroll_to_foot(tab)
   expect tab.is_visible("On to Wednesday")
+  tab.press_in(square("4 beats from Ben"), "t")
+  scroll_to_foot(tab)
+  expect tab.count(css(".buttons button")) == 4
   expect_steady(tab, square("3 beats from Ben"))
   tab.press_in(square("3 beats from Ben"), "x")
   tab.press("t")

@@ -37,7 +37,7 @@
 .buttons { display: flex; flex-wrap: wrap; place-content: start center; gap: 0.6rem; outline: none; }
 
 /* These buttons come and go, so where they may need a second line, it's always kept. */
-@container playground (max-width: 24rem) {
+@container playground (max-width: 29rem) {
   .buttons { min-height: calc(2 * var(--control-height) + 0.6rem); }
 }
 
