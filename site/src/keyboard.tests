@@ -1,5 +1,5 @@
 // These move the focus as a person does, through each control on the way.
-import test_tabs { BrowserTab, css, open_tab, role }
+import test_tabs { BrowserTab, css, open_tab, role, wait }
 import ./playing { fill, read_row, solve_monday }
 import ./words/reader { days }
 
@@ -56,4 +56,20 @@ test "a cell writes in its own row, even if Undo has turned to another" {
   expect tab.is_visible("Tuesday’s gossip")
   tab.press("down")
   expect (tab.value("Beats on Monday"), tab.value("Beats on Tuesday")) == ("3", "")
+}
+
+test "an arrow keeps the focus when it opens the first or the last week, or is tabbed to from there" {
+  (from, typed, key, week, arrow) = each(
+    (1, "9999", "tab", 9999, "Next week"),
+    (5, "1", "shift+tab", 1, "Previous week"),
+    (9998, "", "enter", 9999, "Next week"),
+    (2, "", "enter", 1, "Previous week"),
+  )
+  tab = open_tab("/?level=infants&week={from}")
+  if typed.is_empty() { tab.focus(arrow) } else { tab.type("Week", typed) }
+  tab.press(key)
+  wait(100ms)
+  expect tab.bounding_box(arrow).y >= 0.0 and tab.is_disabled(arrow) and tab.is_focused(arrow)
+  tab.press("enter")
+  expect tab.address() == "/?level=infants&week={week}"
 }
