@@ -73,3 +73,50 @@ test "an arrow keeps the focus when it opens the first or the last week, or is t
   tab.press("enter")
   expect tab.address() == "/?level=infants&week={week}"
 }
+
+// Monday is solved by its fifth step, so these keys take it through every stage.
+test "whichever button has the focus as the work is undone and redone, it keeps it" {
+  set_time_limit(5m)
+  tab = open_tab("/")
+  solve_monday(tab)
+  tab.click("Undo")
+  var lost = List<Text>()
+  for name in buttons_on(tab.screen()) {
+    if name == "Previous week" { continue }
+    if tab.is_disabled(name) { tab.press("ctrl+shift+z") }
+    tab.focus(name)
+    for (key, times) in [("ctrl+z", 5), ("ctrl+shift+z", 5), ("ctrl+z", 1)] {
+      for _ in 0..times { tab.press(key) }
+      if not tab.is_focused(name) and not lost.has(name) { lost.push(name) }
+    }
+  }
+
+  expect lost == []
+}
+
+// A screen has buttons as "[Undo]" or "[Redo, disabled]". The grid's and the ring's have their own
+// tests.
+fn buttons_on(screen: Str) -> List<Text> {
+  labels: List<Text> =
+    screen.split('[').list()[1..].map(it => "{it.cut(']').0.cut(',').0.cut(':').0}")
+  labels.filter(
+    it => not it.contains("beats from")
+      and not it.starts_with("Cross off ")
+      and not it.starts_with("Count out")
+  )
+}
+
+test "a button that has done all that it can keeps the focus, does no more, and is left by Tab" {
+  set_time_limit(120s)
+  name = each("Undo", "Redo", "Rub out this row", "Hint")
+  tab = open_tab("/")
+  fill(tab, "Monday", "Ben 2nd, Gus 3rd")
+  tab.click("Undo")
+  while tab.is_enabled(name) { tab.press_in(name, "enter") }
+  wait(1m)
+  before = tab.screen()
+  for key in ["enter", "space"] { tab.press(key) }
+  expect tab.is_focused(name) and tab.screen() == before
+  for key in ["tab", "shift+tab"] { tab.press(key) }
+  expect not tab.is_focused(name)
+}
