@@ -50,6 +50,7 @@ It's written in Stet, whose pages are experimental. It has only been tried in Ch
 24. A pick made by keys in a closed cell never scrolls the page, even if it solves the row. The hand still acts the game out. Solving in any other way, such as by mouse, by finger or from a cell's open list, goes to the ring.
 25. What a square does stays as it was picked while that week is open, even if the week is solved meanwhile.
 26. With forced colors, light or dark, the ring's writing and marks are plain to see. A square that's out is hatched, or has its own cross.
+27. A button that becomes disabled, such as a week's arrow that can go no further, keeps the keyboard's focus and shows it. Otherwise Tab skips it.
 
 ## What's proved
 These hold for every puzzle. The claims are in site/src/rules. Rule 1's way of counting is written out in brief.stet, which shares no code with the page's own count. The games, the marking, the hand and the chalk are each proved to follow it.
@@ -89,6 +90,7 @@ Three limits apply throughout:
 - **Rule 23.** Drawn runs of keys, ended in each way, have to leave the same steps to undo and redo as picking at once does in another browser.
 - **Rules 24 and 25.** Keys go through all the options of a week's last cell and back, in the table and beside the ring, in five windows. The scroll and the cell's place mustn't change on the way, and the screen has to end as it began.
 - **Rule 26.** test/forced_colors.mjs takes pictures at seven stages of play, with Chromium's light and dark forced colors. Writing has to have a contrast of 4.5, and the ring's marks and the squares' of 3. Whether the children's figures, the focus ring and the marks look right can only be checked by eye, and no real high contrast theme has been tried.
+- **Rule 27,** on both arrows, and on the other buttons as a row is undone and redone. That the focus shows is only checked by eye.
 - That the scraps, the rough book, Hint and the ring are in sight together at 1280 by 800, on Monday of Seniors week 7. That takes a scroll down the page, which the ring follows.
 - **Rules 9 and 10,** and reading a typed week. Runs of typed numbers, arrows, levels and links are compared with a model after each move, and Back and Forward are tried on each kind of history.
 - That a solved week keeps each day's gossip, and has its stamp in sight at 1280 by 800.

@@ -43,15 +43,15 @@ button.chalk {
   outline-color: var(--chalk-blue);
 }
 
-button.chalk:hover:enabled { background: #ffffff1a; }
+button.chalk:hover:not([aria-disabled="true"]) { background: #ffffff1a; }
 
-button.chalk:is(.bright, [aria-pressed="true"]):enabled {
+button.chalk:is(.bright, [aria-pressed="true"]):not([aria-disabled="true"]) {
   border-color: var(--chalk-yellow);
   background: var(--chalk-yellow);
   color: var(--ink);
 }
 
-button.chalk:disabled { opacity: 0.4; }
+button.chalk[aria-disabled="true"] { opacity: 0.4; }
 
 @media (forced-colors: active) {
   button.chalk { outline-color: Highlight; }

@@ -108,7 +108,7 @@ fn buttons_on(screen: Str) -> List<Text> {
 
 test "a button that has done all that it can keeps the focus, does no more, and is left by Tab" {
   set_time_limit(120s)
-  name = each("Undo", "Redo", "Rub out this row", "Hint")
+  name = role(:button, each("Undo", "Redo", "Rub out this row", "Hint"))
   tab = open_tab("/")
   fill(tab, "Monday", "Ben 2nd, Gus 3rd")
   tab.click("Undo")

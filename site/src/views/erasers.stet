@@ -2,35 +2,36 @@
 import icons { Icon }
 import ../rules/row { Row }
 import ../state/sheet
+import ./button { Button }
 
 pub view Erasers() {
   <div>
-    <button
+    <Button
       class="ghost icon"
       aria-label="Undo"
       data-tip="Undo"
-      disabled={not sheet.can_undo}
-      on.click={sheet.undo_change()}
+      is_off={not sheet.can_undo}
+      on.press={sheet.undo_change()}
     >
       <Icon name={icons.undo_2}/>
-    </button>
-    <button
+    </Button>
+    <Button
       class="ghost icon"
       aria-label="Redo"
       data-tip="Redo"
-      disabled={not sheet.can_redo}
-      on.click={sheet.redo_change()}
+      is_off={not sheet.can_redo}
+      on.press={sheet.redo_change()}
     >
       <Icon name={icons.redo_2}/>
-    </button>
-    <button
+    </Button>
+    <Button
       class="ghost icon"
       aria-label="Rub out this row"
       data-tip="Rub out this row"
-      disabled={sheet.row == Row(sheet.day)}
-      on.click={sheet.clear_row()}
+      is_off={sheet.row == Row(sheet.day)}
+      on.press={sheet.clear_row()}
     >
       <Icon name={icons.eraser}/>
-    </button>
+    </Button>
   </div>
 }

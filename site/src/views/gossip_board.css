@@ -32,6 +32,6 @@ q { grid-column: 2; font: 1.1rem / 1.2 var(--font-heading); }
 .teller { grid-column: 2; color: #5c554a; font-size: 0.8rem; }
 
 .hint { display: grid; grid-template-columns: auto 1fr; align-items: start; gap: 0.75rem; }
-.hint button { border: 2px solid; background: none; color: var(--pen); font-weight: 700; }
+.hint-button { border: 2px solid; background: none; color: var(--pen); font-weight: 700; }
 .advice-room { color: var(--pen); font: italic 1.1rem / 1.3 var(--font-heading); }
 .hint .advice { min-height: var(--control-height); align-content: center; }

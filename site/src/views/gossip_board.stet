@@ -5,6 +5,7 @@ import ../state/sheet
 import ../words/advice { longest_hint, longest_solving_hint }
 import ../words/names { weekday }
 import ../words/quotes { quote }
+import ./button { Button }
 import ./figures { Portrait }
 import ./report { Stamp }
 import ./room { Room }
@@ -31,10 +32,10 @@ pub view GossipBoard() {
     <RoughBook/>
     if not sheet.is_week_solved {
       <div class="hint">
-        <button disabled={sheet.verdict is :solved} on.click={sheet.take_hint()}>
+        <Button class="hint-button" is_off={sheet.verdict is :solved} on.press={sheet.take_hint()}>
           <Icon name={icons.lightbulb}/>
           "Hint"
-        </button>
+        </Button>
         <Advice longest={longest_hint}/>
       </div>
     } else {

@@ -9,6 +9,7 @@ import ../words/captions { caption, longest_caption, trial_result }
 import ../words/names { ordinal, weekday }
 import ../words/rhymes { rhyme }
 import ../words/squares { name_game }
+import ./button { Button }
 import ./cells { BeatsCell, StartCell }
 import ./ring { Ring }
 import ./room { Room }
@@ -83,15 +84,15 @@ view Caption() {
 view ActButton() {
   live is_acting = show.frame is not none
 
-  <button
+  <Button
     id="act"
     class="chalk"
-    disabled={sheet.verdict is :unfinished}
-    on.click={if @is_acting { show.stop() } else { sheet.act_out() }}
+    is_off={sheet.verdict is :unfinished}
+    on.press={if @is_acting { show.stop() } else { sheet.act_out() }}
   >
     <Icon name={if @is_acting { icons.skip_forward } else { icons.pointer }}/>
     if @is_acting { "Skip" } else { "Act it out" }
-  </button>
+  </Button>
 }
 
 view TrialButtons(trial: Trial) {

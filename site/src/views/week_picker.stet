@@ -3,6 +3,7 @@ import ../rules/levels { Level, read_week }
 import ../state/address { Choice }
 import ../state/satchel
 import ../state/sheet
+import ./button { Button }
 
 pub view WeekPicker() {
   <div class="levels" role="group" aria-label="Level">
@@ -74,12 +75,12 @@ view WeekField() {
 view StepButton(weeks: Int, children: view(), ...button) {
   live target = sheet.choice.weeks_later(weeks)
 
-  <button
+  <Button
     class="chalk icon"
-    disabled={@target is none}
-    on.click={if @target is some(choice) { sheet.open(choice) }}
+    is_off={@target is none}
+    on.press={if @target is some(choice) { sheet.open(choice) }}
     ...
   >
     children()
-  </button>
+  </Button>
 }
