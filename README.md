@@ -23,6 +23,11 @@ It's written in Stet, whose pages are experimental. It has only been tried in Ch
 - To go to any week, type its number where the week is shown, and press Enter or leave the field. Escape puts the number back. A week is digits alone, worth 1 to 9999, and spaces around it and leading zeros are fine. Anything else opens nothing, and the page says so until you type again, press Escape in the field or open another week.
 - Your work is kept in the browser, with two limits. It may not outlast a crash: a browser that's killed can lose up to its last minute of work. Nor does it outlast damage: one unreadable value, which the page itself never writes, blanks every week. A page that opens on such a save says so until you dismiss the notice, and can be played meanwhile.
 
+## Limits
+- Pressing a level opens its latest week from any tab, even if that level is already picked. If that's another week, the steps to undo go, though the work is kept.
+- On a phone on its side, a try's result and buttons are below the screen, and need a scroll.
+- A day's spoken name doesn't say whether it's solved.
+
 ## The rules that it keeps
 1. A rhyme has 3 to 12 beats, and may start on anyone. Beat 1 falls on the starting child. The count goes clockwise, skips those who are out, and resumes on the child after whoever just left.
 2. A row is solved only if it's exactly the order that its start and length produce, and fits the clues.
@@ -42,7 +47,7 @@ It's written in Stet, whose pages are experimental. It has only been tried in Ch
 16. A try stays on show until it's put away, another begins, the work changes in any other way, or the day is left. One that's cut short crosses off nothing. Meanwhile the children and the boxes above the ring can't be pressed. "Write it in" is one step to undo, and starts no show.
 17. Hints first take back mistakes, one each, and a cross on the answer's length, start or square is one. While the row has no length and several are uncrossed, they go by the gossip about length, then by each scrap that's only about the start, and then cross off every length whose only game with the earliest printed exit is out. Only then do they count games through.
 18. A scrap is spare if the printed exits and the other scraps settle the day without it. As in rule 4, Pip's crown isn't counted, and gossip about the day before goes by that day's answer, whatever is written. Less gossip puts spare scraps away, on solved weeks too, so that what's on show settles the day and all of it is needed. The rest keep their words, tellers and order.
-19. Two scraps can each be spare while the other stays. So they're weighed one at a time, first to last, each against those that haven't been put away, and it's the earlier that goes. That leaves no spare, but not always the fewest scraps that would do. The ticket left this choice open, and the earlier scraps are usually the plainer ones.
+19. Two scraps can each be spare while the other stays. So they're weighed one at a time, first to last, each against those that haven't been put away, and it's the earlier that goes. That leaves no spare, but not always the fewest scraps that would do. The earlier scraps are usually the plainer ones.
 20. Hints and verdicts go by the scraps on show, and nothing quotes one that's put away. Switching clears the last hint's words, in every tab. It never changes the work, what can be undone, a try, or which rows are solved.
 21. Less gossip is off at first. It's one setting for every level, week and tab, which the browser remembers, and it isn't in the address.
 22. A hint's words move nothing that can be pressed, as they come, change or go, however the page is scrolled. It keeps room for the longest hint, and for the longest caption under the ring. The page may still go to the ring for a show, and the hint that solves a week takes Hint and the rough book away.
