@@ -114,6 +114,7 @@ test "a button that has done all that it can keeps the focus, does no more, and 
   tab.click("Undo")
   while tab.is_enabled(name) { tab.press_in(name, "enter") }
   wait(1m)
+  tab.press("escape")  // This puts its tooltip away.
   before = tab.screen()
   for key in ["enter", "space"] { tab.press(key) }
   expect tab.is_focused(name) and tab.screen() == before
