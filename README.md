@@ -52,7 +52,7 @@ It's written in Stet, whose pages are experimental. It has only been tried in Ch
 21. Less gossip is off at first. It's one setting for every level, week and tab, which the browser remembers, and it isn't in the address.
 22. A hint's words move nothing that can be pressed, as they come, change or go, however the page is scrolled. It keeps room for the longest hint, and for the longest caption under the ring. The page may still go to the ring for a show, and the hint that solves a week takes Hint and the rough book away.
 23. A run of picks in one cell is one step to undo and redo, as if its last option had been picked at once. It ends when the cell is left or pressed with the pointer, at an undo, or at any other change. A run that ends where it began adds no step, and what could be redone still can.
-24. A pick made by keys in a closed cell never scrolls the page, even if it solves the row. The hand still acts the game out. Solving in any other way, such as by mouse, by finger or from a cell's open list, goes to the ring.
+24. A pick made by keys in a closed cell never scrolls the page, even if it solves the row. The hand still acts the game out. For any other show the page goes to the ring, as when a row is solved by mouse, by finger or from a cell's open list.
 25. What a square does stays as it was picked while that week is open, even if the week is solved meanwhile.
 26. With forced colors, light or dark, the ring's writing and marks are plain to see. A square that's out is hatched, or has its own cross.
 27. A button that becomes disabled, such as a week's arrow that can go no further, keeps the keyboard's focus and shows it. Otherwise Tab skips it.
@@ -92,7 +92,7 @@ Three limits apply throughout:
 - **Rule 17,** against a model that goes by the sentences, with generated weeks and crosses.
 - **Rules 19 to 21.** For the first 52 weeks of each level, the same player puts scraps away by their sentences, and has to be left with the same words, tellers and order. On the page, the switch is worked after a hint, during and after a try, on a solved week and from another tab.
 - **Rule 22.** Every control's place is compared before and after hints, crosses and undos, in eight windows from 310 to 1366 wide. No hint in the first 52 weeks of each level has more letters than the one that room is kept for.
-- **Rule 23.** Drawn runs of keys, ended in each way, have to leave the same steps to undo and redo as picking at once does in another browser.
+- **Rule 23.** Drawn runs of keys, ended in each way, have to leave the same steps to undo and redo as picking each run's last option at once.
 - **Rules 24 and 25.** Keys go through all the options of a week's last cell and back, in the table and beside the ring, in five windows. The scroll and the cell's place mustn't change on the way, and the screen has to end as it began.
 - **Rule 26.** test/forced_colors.mjs takes pictures at seven stages of play, with Chromium's light and dark forced colors. Writing has to have a contrast of 4.5, and the ring's marks and the squares' of 3. Whether the children's figures, the focus ring and the marks look right can only be checked by eye, and no real high contrast theme has been tried.
 - **Rule 27,** on both arrows, and on the other buttons as a row is undone and redone. That the focus shows is only checked by eye.
@@ -106,7 +106,7 @@ Three limits apply throughout:
 The sound runs without error in a test, but nobody has listened to it. The spoken names of the chalk and the squares are tested, and so is that Less gossip is a switch, that a try's result is a status, and that a refused week and an unreadable save are alerts, but the page hasn't been tried with a screen reader.
 
 ## The code
-In site/src, rules/ has the puzzle, rules/proofs/ has its longer lemmas, words/ has its sentences, state/ has the vars and views/ draws them. The page tests are beside app.stet.
+In site/src, rules/ has the puzzle, rules/proofs/ has its longer lemmas, words/ has its sentences, state/ has the vars and views/ draws them. The page tests are beside app.stet, and test/ has the script that looks at forced colors.
 
 Saved work and shared links name a puzzle by its level and week. So a change to how setter.stet or rumors.stet draws random numbers would change the puzzle that they open, and rules/published.tests then fails.
 
