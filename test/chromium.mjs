@@ -38,7 +38,7 @@ function connect(chromium) {
   }
 }
 
-async function openTab(command, url, media) {
+async function openTab(command, url, media, { width = 1280, height = 1000, query = "", firstScript = "" } = {}) {
   const { browserContextId } = await command("Target.createBrowserContext")
   const { targetId } = await command("Target.createTarget", { url: "about:blank", browserContextId })
   const { sessionId } = await command("Target.attachToTarget", { targetId, flatten: true })
@@ -52,14 +52,19 @@ async function openTab(command, url, media) {
     return reply.result.value
   }
 
-  await send("Emulation.setDeviceMetricsOverride", { width: 1280, height: 1000, deviceScaleFactor: 1, mobile: false })
+  const resize = (width, height) =>
+    send("Emulation.setDeviceMetricsOverride", { width, height, deviceScaleFactor: 1, mobile: false })
+
+  await resize(width, height)
   await send("Emulation.setEmulatedMedia", { features: Object.entries(media).map(([name, value]) => ({ name, value })) })
-  await send("Page.navigate", { url })
+  await send("Page.enable")
+  await send("Page.addScriptToEvaluateOnNewDocument", { source: firstScript })
+  await send("Page.navigate", { url: url + query })
   while (!(await run(() => document.querySelector("main") !== null))) await sleep(50)
-  return { send, run }
+  return { send, run, resize, close: () => command("Target.disposeBrowserContext", { browserContextId }) }
 }
 
-// `use` is given a function that opens the page with some media features, and nothing saved.
+// `use` is given a function that opens the page with some media features and options, and nothing saved.
 export async function withChromium(use) {
   const server = createServer(serve).listen(0, "127.0.0.1")
   await once(server, "listening")
@@ -75,7 +80,7 @@ export async function withChromium(use) {
   const command = connect(chromium)
   try {
     await Promise.race([
-      use(media => openTab(command, `http://127.0.0.1:${server.address().port}`, media)),
+      use((media, options) => openTab(command, `http://127.0.0.1:${server.address().port}`, media, options)),
       ended.then(() => Promise.reject(new Error("Chromium ended too soon"))),
     ])
   } finally {

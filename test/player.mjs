@@ -1,0 +1,173 @@
+// Plays the page with real keys and a real pointer, and looks for the focus in pictures of it.
+import { withChromium } from "./chromium.mjs"
+
+export const monday = fill("Monday", "Ben 2nd, Gus 3rd, Ivy 4th, Start Pip, Beats 4")
+
+// Gives the steps that fill in cells of a day's row.
+export function fill(day, cells) {
+  return cells.split(", ").map(cell => cell.replace(" ", ` on ${day}: `))
+}
+
+// The functions from here to the next such line run in the page.
+
+// This runs before the page does. Timers wait for `runTimers`, so a show holds still for a picture.
+function preparePage(saved) {
+  if (saved) localStorage.tables = saved
+  const timers = new Map()
+  let lastTimer = 0
+  window.setTimeout = action => timers.set(++lastTimer, action) && lastTimer
+  window.clearTimeout = timer => timers.delete(timer)
+  window.nextFrame = () => new Promise(requestAnimationFrame)
+  window.runTimers = async () => {
+    for (const [timer, action] of timers) {
+      timers.delete(timer)
+      action()
+      await nextFrame()
+    }
+  }
+
+  window.nameOf = element => (element.ariaLabel ?? (element.labels?.[0] ?? element).textContent).split(",")[0].slice(0, 40)
+  window.controls = () => [...document.querySelectorAll("button, input, select, [tabindex]")].filter(it => it.checkVisibility())
+  window.control = name => controls().find(it => nameOf(it) === name)
+}
+
+// A step is a control's name, or a cell's name and its option, as in "Start on Monday: Pip". These
+// come from neither keys nor a pointer, and don't move the focus.
+async function takeSteps(steps) {
+  for (const [name, option] of steps.map(step => step.split(": "))) {
+    const target = control(name)
+    if (option) target.value = [...target.options].find(it => it.text === option).value
+    target.dispatchEvent(option ? new Event("change", { bubbles: true }) : new MouseEvent("click", { bubbles: true }))
+    await nextFrame()
+  }
+}
+
+async function settle() {
+  await nextFrame()
+  await nextFrame()
+  for (const animation of document.getAnimations()) animation.finish()
+}
+
+function findFocus() {
+  const holder = document.activeElement
+  if (holder === document.body) return { name: "nothing" }
+  const box = holder.getBoundingClientRect().toJSON()
+  const [x, y] = [Math.max(0, Math.floor(box.left) - 8), Math.max(0, Math.floor(box.top) - 8)]
+  const [width, height] = [Math.min(innerWidth, box.right + 8) - x, Math.min(innerHeight, box.bottom + 8) - y]
+  return {
+    name: nameOf(holder),
+    isCell: holder.matches("select"),
+    isInSight: box.top > -1 && box.bottom < innerHeight + 1 && box.height > 0,
+    box: { ...box, x: box.x - x, y: box.y - y },
+    clip: { x: x + scrollX, y: y + scrollY, width: Math.ceil(width), height: Math.ceil(height), scale: 1 },
+  }
+}
+
+// Takes the focus away, and says whether that moved anything.
+async function putFocusAside() {
+  const layout = () => JSON.stringify(controls().map(it => it.getBoundingClientRect()))
+  const before = layout()
+  window.holder = document.activeElement
+  holder.blur()
+  await nextFrame()
+  for (const animation of document.getAnimations()) animation.finish()
+  return layout() !== before
+}
+
+// Counts the pixels that differ by WCAG's least contrast for a mark, and those of them that are
+// well inside the box.
+async function countChanges(box, ...pictures) {
+  const [front, back] = await Promise.all(pictures.map(async png => {
+    const bitmap = await createImageBitmap(new Blob([Uint8Array.from(atob(png), c => c.charCodeAt(0))]))
+    const pen = new OffscreenCanvas(bitmap.width, bitmap.height).getContext("2d")
+    pen.drawImage(bitmap, 0, 0)
+    return pen.getImageData(0, 0, bitmap.width, bitmap.height)
+  }))
+
+  const linear = value => (value <= 10 ? value / 3294 : (value / 269 + 0.0521) ** 2.4)
+  const light = ({ data }, i) =>
+    0.05 + 0.2126 * linear(data[4 * i]) + 0.7152 * linear(data[4 * i + 1]) + 0.0722 * linear(data[4 * i + 2])
+  const counts = { marked: 0, covered: 0 }
+  for (let i = 0; i < front.width * front.height; i++) {
+    const ratio = light(front, i) / light(back, i)
+    if (ratio < 3 && ratio > 1 / 3) continue
+    const [x, y] = [i % front.width - box.x, Math.floor(i / front.width) - box.y]
+    counts.marked++
+    if (Math.min(x, y, box.width - x, box.height - y) > 4) counts.covered++
+  }
+
+  return counts
+}
+
+// The rest runs here.
+
+const keyCodes = { Tab: 9, Enter: 13, Escape: 27, ArrowDown: 40, t: 84, z: 90 }
+const modifierBits = { Alt: 1, Control: 2, Shift: 8 }
+
+class Player {
+  constructor(tab, title) {
+    Object.assign(this, tab, { title })
+  }
+
+  check(holds, fault) {
+    if (holds) return
+    console.error(`${this.title}: ${fault}`)
+    process.exitCode = 1
+  }
+
+  // A chord is written as "Control+Shift+z".
+  async press(...chords) {
+    for (const [key, ...held] of chords.map(chord => chord.split("+").reverse())) {
+      const modifiers = held.reduce((bits, name) => bits | modifierBits[name], 0)
+      const event = { key, code: key.length > 1 ? key : `Key${key.toUpperCase()}`, modifiers, windowsVirtualKeyCode: keyCodes[key] }
+      await this.send("Input.dispatchKeyEvent", { ...event, type: "keyDown", text: key === "Enter" ? "\r" : "" })
+      await this.send("Input.dispatchKeyEvent", { ...event, type: "keyUp" })
+      await this.run(settle)
+    }
+  }
+
+  // Goes to a control as if by Tab, without visiting those on the way.
+  async goTo(name) {
+    await this.press("Tab")
+    await this.run(name => control(name).focus(), name)
+    await this.run(settle)
+  }
+
+  // Compares the page with how it looks when nothing has the focus.
+  async lookAtFocus() {
+    const focus = await this.run(findFocus)
+    if (!focus.isInSight) return focus
+    const photograph = async () => (await this.send("Page.captureScreenshot", { clip: focus.clip, optimizeForSpeed: true })).data
+    const picture = await photograph()
+    const movesThings = await this.run(putFocusAside)
+    const counts = await this.run(countChanges, focus.box, picture, await photograph())
+    await this.run(() => holder.focus({ preventScroll: true }))
+    return { ...focus, ...counts, movesThings }
+  }
+
+  // A mark needs as many pixels as a line all round its element. Returns what has the focus.
+  async checkFocusShows(expected) {
+    const { name, box, isCell, isInSight, marked, covered, movesThings } = await this.lookAtFocus()
+    this.check(name === (expected ?? name), `the focus is on ${name}, and not on ${expected}`)
+    this.check(isInSight, box ? `${name} has the focus, out of sight` : "nothing has the focus")
+    if (!isInSight) return name
+    this.check(marked >= 2 * (box.width + box.height), `${name} has the focus, but no mark`)
+    this.check(!isCell || covered === 0, `the mark on ${name} covers its writing`)
+    this.check(!movesThings, `the mark on ${name} moves something`)
+    return name
+  }
+}
+
+// `use` is given a function that sets a scene in a new tab, and plays it.
+export function withPlayer(use) {
+  return withChromium(open => use(async (title, scene, play) => {
+    const { width = 1280, height = 800, media = {}, query, saved, steps = [] } = scene
+    const firstScript = `(${preparePage})(${JSON.stringify(saved)})`
+    const tab = await open(media, { width, height, query, firstScript })
+    await tab.run(takeSteps, steps)
+    await tab.run(settle)
+    const result = await play(new Player(tab, `${title}, at ${width} by ${height}`))
+    await tab.close()
+    return result
+  }))
+}
