@@ -2,6 +2,33 @@
 // Whatever Tab stops at shows that it has the focus.
 import { monday, withPlayer } from "./player.mjs"
 
+const forced = theme => ({ "forced-colors": "active", "prefers-color-scheme": theme })
+const crosses = ["Cross off 3", "Cross off Ben", "Gus on Monday: 2nd"]
+
+// Between them, these have every kind of Tab stop, and the narrowest cells.
+const scenes = {
+  "an unreadable save": { saved: "[oops", steps: crosses },
+  "a try on a solved row": { width: 800, height: 700, steps: [...monday, "Try a game", "5 beats from Gus"] },
+  "the widest table": { width: 320, height: 700, query: "?level=seniors&week=7", steps: ["Start on Monday: Pip"] },
+  "light forced colors": { width: 800, height: 700, media: forced("light"), steps: crosses },
+  "dark forced colors": { media: forced("dark"), steps: monday },
+}
+
+// Looks at each stop from here to the page's end, apart from most of the rough book's headings.
+async function tabToEnd(player) {
+  const readWork = () => player.run(() => JSON.stringify(localStorage))
+  const work = await readWork()
+  let stops = 0
+  for (; await player.run(() => document.activeElement !== document.body); stops++) {
+    const isLikeAnother = await player.run(() => document.activeElement.matches(":nth-child(n+4) > .length, :nth-child(n+4) > * > .starter"))
+    if (!isLikeAnother) await player.checkFocusShows()
+    await player.press("Tab")
+  }
+
+  player.check(await readWork() === work, "Tab has written something")
+  return stops
+}
+
 await withPlayer(async play => {
   await play("a blank row", {}, async player => {
     await player.goTo("Monday")
@@ -28,5 +55,18 @@ await withPlayer(async play => {
       await player.press("Tab")
       await player.checkFocusShows(cell)
     }
+  })
+
+  for (const [title, scene] of Object.entries(scenes)) {
+    await play(title, scene, async player => {
+      await player.goTo("Infants")
+      player.check(await tabToEnd(player) > 40, "there are too few Tab stops")
+    })
+  }
+
+  await play("How to play", {}, async player => {
+    await player.goTo("How to play")
+    await player.press("Enter")
+    player.check(await tabToEnd(player) >= 2, "there are too few Tab stops")
   })
 })

@@ -27,7 +27,7 @@ function preparePage(saved) {
   }
 
   window.nameOf = element => (element.ariaLabel ?? (element.labels?.[0] ?? element).textContent).split(",")[0].slice(0, 40)
-  window.controls = () => [...document.querySelectorAll("button, input, select, [tabindex]")].filter(it => it.checkVisibility())
+  window.controls = () => [...document.querySelectorAll("button, input, select, [tabindex]:not([popover])")].filter(it => it.checkVisibility())
   window.control = name => controls().find(it => nameOf(it) === name)
 }
 
