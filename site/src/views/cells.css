@@ -23,6 +23,9 @@ select {
   cursor: pointer;
 }
 
+/* Stet's look marks a field by its border and shadow, which a cell doesn't have. */
+select:focus { outline: 2px solid var(--pen); }
+
 select.blank { color: #a2977f; font-weight: 400; }
 select.solved { color: var(--pen-green); }
 option { background: var(--paper); color: var(--ink); }

@@ -51,4 +51,5 @@
 
 @media (forced-colors: active) {
   .right, .wrong { color: inherit; }
+  .day { outline-color: currentColor; outline-offset: -5px; }
 }

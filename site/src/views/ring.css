@@ -62,6 +62,6 @@
   .beats .chosen circle { fill: CanvasText; }
   .beats .chosen text { fill: Canvas; }
   .player.pointed_at .halo { fill: transparent; stroke: CanvasText; stroke-width: 3; stroke-dasharray: 8 6; }
-  .player:focus-visible .halo { stroke: Highlight; stroke-width: 5; }
+  .player:focus-visible .halo { stroke: Highlight; stroke-width: 5; stroke-dasharray: none; }
   .out .body { opacity: 1; }
 }

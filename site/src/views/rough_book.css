@@ -74,5 +74,5 @@ h3 { margin: 0; font: 700 1.1rem var(--font-heading); }
   .crossed::after { color: inherit; }
   .games .square[aria-current] { border: 3px solid Highlight; box-shadow: none; }
   .games .square[aria-current]:not(.out) { background: Canvas; }
-  .games .square:focus-visible { position: relative; outline-width: 3px; outline-offset: 1px; }
+  .games button:focus-visible { position: relative; outline-width: 3px; outline-offset: 1px; }
 }
