@@ -2,6 +2,8 @@
 import { withChromium } from "./chromium.mjs"
 
 export const monday = fill("Monday", "Ben 2nd, Gus 3rd, Ivy 4th, Start Pip, Beats 4")
+export const tuesday = fill("Tuesday", "Ivy 3rd, Fay 4th, Start Ben, Beats 3")
+export const wednesday = fill("Wednesday", "Ben 1st, Ivy 2nd, Fay 4th, Start Pip, Beats 8")
 
 // Gives the steps that fill in cells of a day's row.
 export function fill(day, cells) {
@@ -131,6 +133,33 @@ class Player {
     await this.press("Tab")
     await this.run(name => control(name).focus(), name)
     await this.run(settle)
+  }
+
+  // Presses a control with the "mouse" or a "finger".
+  async point(name, pointer = "mouse") {
+    await this.run(name => control(name).scrollIntoView({ block: "nearest" }), name)
+    await this.run(settle)
+    const box = await this.run(name => control(name).getBoundingClientRect().toJSON(), name)
+    const at = { x: box.x + box.width / 2, y: box.y + box.height / 2 }
+    if (pointer === "finger") {
+      await this.send("Input.dispatchTouchEvent", { type: "touchStart", touchPoints: [at] })
+      await this.send("Input.dispatchTouchEvent", { type: "touchEnd", touchPoints: [] })
+    } else {
+      for (const type of ["mousePressed", "mouseReleased"]) {
+        await this.send("Input.dispatchMouseEvent", { ...at, type, button: "left", clickCount: 1 })
+      }
+    }
+
+    await this.run(settle)
+  }
+
+  async checkSays(words) {
+    this.check(await this.run(words => document.body.textContent.includes(words), words), `the page doesn't say ${words}`)
+  }
+
+  async checkRingInSight() {
+    const { top, bottom } = await this.run(() => document.querySelector(".ring").getBoundingClientRect().toJSON())
+    this.check(top >= 0 && bottom <= await this.run(() => innerHeight), "the ring isn't in sight")
   }
 
   // Compares the page with how it looks when nothing has the focus.
