@@ -20,6 +20,12 @@ function preparePage(saved) {
   window.setTimeout = action => timers.set(++lastTimer, action) && lastTimer
   window.clearTimeout = timer => timers.delete(timer)
   window.nextFrame = () => new Promise(requestAnimationFrame)
+  window.settle = async () => {
+    await nextFrame()
+    await nextFrame()
+    for (const animation of document.getAnimations()) animation.finish()
+  }
+
   window.runTimers = async () => {
     for (const [timer, action] of timers) {
       timers.delete(timer)
@@ -42,12 +48,6 @@ async function takeSteps(steps) {
     target.dispatchEvent(option ? new Event("change", { bubbles: true }) : new MouseEvent("click", { bubbles: true }))
     await nextFrame()
   }
-}
-
-async function settle() {
-  await nextFrame()
-  await nextFrame()
-  for (const animation of document.getAnimations()) animation.finish()
 }
 
 function findFocus() {
@@ -103,7 +103,7 @@ async function countChanges(box, ...pictures) {
 
 // The rest runs here.
 
-const keyCodes = { Tab: 9, Enter: 13, Escape: 27, ArrowDown: 40, t: 84, z: 90 }
+const keyCodes = { Tab: 9, Enter: 13, Escape: 27, " ": 32, ArrowLeft: 37, ArrowDown: 40, t: 84, z: 90 }
 const modifierBits = { Alt: 1, Control: 2, Shift: 8 }
 
 class Player {
@@ -117,14 +117,18 @@ class Player {
     process.exitCode = 1
   }
 
+  settle() {
+    return this.run(() => settle())
+  }
+
   // A chord is written as "Control+Shift+z".
   async press(...chords) {
     for (const [key, ...held] of chords.map(chord => chord.split("+").reverse())) {
       const modifiers = held.reduce((bits, name) => bits | modifierBits[name], 0)
-      const event = { key, code: key.length > 1 ? key : `Key${key.toUpperCase()}`, modifiers, windowsVirtualKeyCode: keyCodes[key] }
+      const event = { key, modifiers, windowsVirtualKeyCode: keyCodes[key] }
       await this.send("Input.dispatchKeyEvent", { ...event, type: "keyDown", text: key === "Enter" ? "\r" : "" })
       await this.send("Input.dispatchKeyEvent", { ...event, type: "keyUp" })
-      await this.run(settle)
+      await this.settle()
     }
   }
 
@@ -132,13 +136,13 @@ class Player {
   async goTo(name) {
     await this.press("Tab")
     await this.run(name => control(name).focus(), name)
-    await this.run(settle)
+    await this.settle()
   }
 
   // Presses a control with the "mouse" or a "finger".
   async point(name, pointer = "mouse") {
     await this.run(name => control(name).scrollIntoView({ block: "nearest" }), name)
-    await this.run(settle)
+    await this.settle()
     const box = await this.run(name => control(name).getBoundingClientRect().toJSON(), name)
     const at = { x: box.x + box.width / 2, y: box.y + box.height / 2 }
     if (pointer === "finger") {
@@ -150,7 +154,7 @@ class Player {
       }
     }
 
-    await this.run(settle)
+    await this.settle()
   }
 
   async checkSays(words) {
@@ -194,8 +198,9 @@ export function withPlayer(use) {
     const firstScript = `(${preparePage})(${JSON.stringify(saved)})`
     const tab = await open(media, { width, height, query, firstScript })
     await tab.run(takeSteps, steps)
-    await tab.run(settle)
-    const result = await play(new Player(tab, `${title}, at ${width} by ${height}`))
+    const player = new Player(tab, `${title}, at ${width} by ${height}`)
+    await player.settle()
+    const result = await play(player)
     await tab.close()
     return result
   }))
