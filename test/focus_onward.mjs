@@ -77,6 +77,9 @@ await withPlayer(async play => {
       await player.press("Alt+ArrowLeft")
       await player.run(() => new Promise(resolve => { onpopstate = resolve; history.back() }))
       await player.settle()
+
+      // Back puts the scroll where it was, wherever the focus is.
+      await player.run(() => scrollTo(0, 0))
       await player.checkFocusShows(to)
     })
   }

@@ -1,6 +1,6 @@
 // These move the focus as a person does, through each control on the way.
 import test_tabs { BrowserTab, css, open_tab, role, wait }
-import ./playing { fill, read_row, solve_monday }
+import ./playing { fill, read_row, solve_monday, solve_tuesday, solve_wednesday }
 import ./words/reader { days }
 
 with test_tabs
@@ -72,6 +72,20 @@ test "an arrow keeps the focus when it opens the first or the last week, or is t
   expect tab.bounding_box(arrow).y >= 0.0 and tab.is_disabled(arrow) and tab.is_focused(arrow)
   tab.press("enter")
   expect tab.address() == "/?level=infants&week={week}"
+}
+
+test "keys that go on to another day or week are taken to its button, and Tab to its first cell" {
+  tab = open_tab("/")
+  solve_monday(tab)
+  tab.press_in("On to Tuesday", "enter")
+  tab.press("tab")
+  expect tab.is_focused("Fay on Tuesday")
+  solve_tuesday(tab)
+  solve_wednesday(tab)
+  tab.press_in("On to week 2", "space")
+  expect tab.is_focused("Monday") and tab.value("Week") == "2"
+  tab.press("tab")
+  expect tab.is_focused("Ben on Monday")
 }
 
 // Monday is solved by its fifth step, so these keys take it through every stage.

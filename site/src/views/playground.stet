@@ -2,6 +2,7 @@
 import icons { Icon }
 import ../rules/counting { Turn }
 import ../rules/trial { Trial }
+import ../state/focus
 import ../state/sheet
 import ../state/show
 import ../state/voice
@@ -121,8 +122,13 @@ view TrialButtons(trial: Trial) {
 }
 
 view OnwardButton() {
+  fn go_on_to(day: Size) {
+    sheet.turn_to(day)
+    focus.go_to_today()
+  }
+
   if sheet.next_unsolved is some(day) {
-    <button class="chalk bright" on.click={sheet.turn_to(day)}>"On to {weekday(day)}"</button>
+    <button class="chalk bright" on.click={go_on_to(day)}>"On to {weekday(day)}"</button>
   } else if sheet.choice.weeks_later(1) is some(next) {
     <button class="chalk bright" on.click={sheet.open(next)}>"On to week {next.week}"</button>
   }
