@@ -157,6 +157,11 @@ class Player {
     await this.settle()
   }
 
+  async waitForShow() {
+    await this.run(() => runTimers())
+    await this.settle()
+  }
+
   async checkSays(words) {
     this.check(await this.run(words => document.body.textContent.includes(words), words), `the page doesn't say ${words}`)
   }
@@ -188,6 +193,12 @@ class Player {
     this.check(!isCell || covered === 0, `the mark on ${name} covers its writing`)
     this.check(!movesThings, `the mark on ${name} moves something`)
     return name
+  }
+
+  async checkNoMark() {
+    await this.run(() => document.activeElement.scrollIntoView({ block: "nearest" }))
+    const { name, marked } = await this.lookAtFocus()
+    this.check(!marked, `${name} has a mark`)
   }
 }
 

@@ -1,0 +1,40 @@
+#!/usr/bin/env node
+// When the control that has the focus goes, whatever takes it shows that, but only for keys.
+import { monday, tuesday, wednesday, withPlayer } from "./player.mjs"
+
+const lastHint = [...monday, ...tuesday, ...wednesday.filter(step => !step.startsWith("Start"))]
+
+await withPlayer(async play => {
+  await play("the end of a try", {}, async player => {
+    await player.goTo("5 beats from Gus")
+    await player.press("t")
+    await player.goTo("Skip")
+    await player.waitForShow()
+    await player.checkSays("That fits the table. Does it fit the gossip?")
+    await player.checkSays("50 games left")
+    await player.checkFocusShows("The show")
+  })
+
+  await play("the week's last hint", { steps: lastHint }, async player => {
+    await player.goTo("Hint")
+    await player.press("Enter")
+    await player.checkSays("Caught out!")
+    await player.checkFocusShows()
+  })
+
+  await play("a click for the week's last hint", { steps: lastHint }, async player => {
+    await player.point("Hint")
+    await player.checkSays("Caught out!")
+    await player.checkNoMark()
+  })
+
+  await play("Dismiss", { saved: "[oops" }, async player => {
+    await player.goTo("Dismiss")
+    const findTop = () => document.activeElement.getBoundingClientRect().top
+    const top = await player.run(findTop)
+    await player.press("Enter")
+    await player.checkFocusShows()
+    player.check(await player.run(() => !control("Dismiss")), "the notice is still there")
+    player.check(Math.abs(await player.run(findTop) - top) < 80, "the focus is far from where the notice was")
+  })
+})
