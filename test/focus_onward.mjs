@@ -1,9 +1,8 @@
 #!/usr/bin/env node
 // Keys that go on to another day or week take the focus with them.
-import { monday, tuesday, wednesday, withPlayer } from "./player.mjs"
+import { monday, tuesday, wednesday, week, withPlayer } from "./player.mjs"
 
 const narrow = { width: 800, height: 700 }
-const week = [...monday, ...tuesday, ...wednesday]
 const windows = [{ width: 1366, height: 500 }, { width: 844, height: 390 }, { width: 320, height: 568 }]
 
 // Each has the steps before it, its button, and the day that's then picked.

@@ -4,6 +4,8 @@ import { withChromium } from "./chromium.mjs"
 export const monday = fill("Monday", "Ben 2nd, Gus 3rd, Ivy 4th, Start Pip, Beats 4")
 export const tuesday = fill("Tuesday", "Ivy 3rd, Fay 4th, Start Ben, Beats 3")
 export const wednesday = fill("Wednesday", "Ben 1st, Ivy 2nd, Fay 4th, Start Pip, Beats 8")
+export const week = [...monday, ...tuesday, ...wednesday]
+export const lastHint = week.filter(step => !step.startsWith("Start on Wednesday"))
 
 // Gives the steps that fill in cells of a day's row.
 export function fill(day, cells) {
@@ -37,6 +39,10 @@ function preparePage(saved) {
   window.nameOf = element => (element.ariaLabel ?? (element.labels?.[0] ?? element).textContent).split(",")[0].slice(0, 40)
   window.controls = () => [...document.querySelectorAll("button, input, select, [tabindex]:not([popover])")].filter(it => it.checkVisibility())
   window.control = name => controls().find(it => nameOf(it) === name)
+
+  // Controls that do the same job for different days, children or games are of one kind.
+  window.kindOf = element =>
+    element.closest(".levels, .tools, .ring") ?? element.className.match(/day|turn|length|starter|square/)?.[0] ?? element
 }
 
 // A step is a control's name, or a cell's name and its option, as in "Start on Monday: Pip". These
@@ -193,6 +199,16 @@ class Player {
     this.check(!isCell || covered === 0, `the mark on ${name} covers its writing`)
     this.check(!movesThings, `the mark on ${name} moves something`)
     return name
+  }
+
+  // The page may have gone to the ring for a show, but only where that's below the notebook.
+  async checkFocusOrRingShows() {
+    if (await this.run(() => innerWidth < 900 && document.querySelector(".pointed_at") !== null)) {
+      if (!(await this.run(findFocus)).isInSight) await this.checkRingInSight()
+      await this.run(() => document.activeElement.scrollIntoView({ block: "center" }))
+    }
+
+    await this.checkFocusShows()
   }
 
   async checkNoMark() {
