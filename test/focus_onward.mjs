@@ -65,6 +65,16 @@ await withPlayer(async play => {
     }
   }
 
+  for (const [key, to] of [["Enter", "Week"], ["Tab", "Next week"], ["Shift+Tab", "Previous week"]]) {
+    await play(`${key} after a typed week`, { query: "?level=infants&week=2" }, async player => {
+      await player.goTo("Week")
+      await player.send("Input.insertText", { text: "5" })
+      await player.press(key)
+      player.check(await player.run(() => !location.search.endsWith("week=2")), "no week has opened")
+      await player.checkFocusShows(to)
+    })
+  }
+
   // A fragment makes a step in the history that doesn't load the page again.
   for (const [from, to] of [["Ben on Monday", "Monday"], ["Sound", "Monday"], ["Juniors", "Juniors"]]) {
     await play(`Back from ${from}`, narrow, async player => {

@@ -44,6 +44,20 @@ await withPlayer(async play => {
     await player.checkFocusShows()
   })
 
+  await play("the week's last hint, above the ring", { width: 800, height: 700, steps: lastHint }, async player => {
+    await player.goTo("Hint")
+    await player.press("Enter")
+    await player.checkRingInSight()
+  })
+
+  await play("the week's last hint, in a short window", { width: 1366, height: 600, steps: lastHint }, async player => {
+    await player.goTo("Hint")
+    await player.run(() => scrollTo(0, 5000))
+    await player.press("Enter")
+    await player.checkRingInSight()
+    await player.checkFocusShows()
+  })
+
   await play("a click for the week's last hint", { steps: lastHint }, async player => {
     await player.point("Hint")
     await player.checkSays("Caught out!")

@@ -1,5 +1,6 @@
 import widgets/shortcuts { Command }
 import widgets/tooltips
+import ./state/focus
 import ./state/sheet
 import ./state/viewport
 import ./views/erasers { Erasers }
@@ -29,7 +30,7 @@ view Page() {
     }
   }
 
-  <div class="page light" on.keydown={press(event)}>
+  <div class="page light" class.by-keys={focus.is_by_keys} on.keydown={press(event)}>
     <header class="masthead">
       <hgroup>
         <h1>"The " <em>"Rigged"</em> " Counting Rhyme"</h1>
@@ -41,7 +42,10 @@ view Page() {
     <main key={(sheet.choice.level, sheet.choice.week)} style.min-height="{viewport.least_height}px">
       <div class="notebook">
         <section>
-          <header><h2>"Who went out when"</h2><Erasers/></header>
+          <header>
+            <h2 id="table-heading" class="stand-in" tabindex="-1">"Who went out when"</h2>
+            <Erasers/>
+          </header>
           if sheet.choice.level == :infants {
             <p class="brief">
               "Use the gossip to fill in each row: the order they went out, the child the rhyme started on, and how many beats it had."

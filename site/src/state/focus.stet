@@ -15,12 +15,41 @@ fn notice_key(key: Str) {
   if key is not "Shift" | "Control" | "Alt" | "Meta" { @is_by_keys = true }
 }
 
+// What has the focus, or had it last.
+var last_holder: Element? = none
+
+// The focus also arrives when the player comes back to the window, which mustn't scroll it.
+task bring_stand_ins_into_sight {
+  document.on_focusin(_ => {
+    holder = document.active_element else return
+    if @is_by_keys and @last_holder != holder and holder.matches(".stand-in") {
+      bring_into_sight(holder)
+    }
+
+    @last_holder = holder
+  })
+}
+
+// The playground follows the scroll until the page's foot, so in a short window one try won't do.
+fn bring_into_sight(part: Element) {
+  loop {
+    before = window.scroll_y
+    part.scroll_into_view(block: :nearest)
+    if window.scroll_y <= before { return }
+  }
+}
+
+// The browser drops the focus from whatever a style hides.
+pub fn leave_when_hidden(part: HTMLElement) {
+  part.on_focusout(_ => if not part.check_visibility() { go_to_today() })
+}
+
 // Opening a week draws the notebook and the playground afresh, which drops any focus in them.
 task follow_to_week {
   restart on sheet.choice
 
   await next_draw()
-  if document.active_element?.tag_name == "BODY" { go_to_today() }
+  if @last_holder is some(holder) and not holder.is_connected { go_to_today() }
 }
 
 pub action go_to_today() {

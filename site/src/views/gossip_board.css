@@ -1,4 +1,4 @@
-.gossip { display: grid; grid-template-columns: minmax(0, 1fr); gap: 0.75rem; outline: none; }
+.gossip { display: grid; grid-template-columns: minmax(0, 1fr); gap: 0.75rem; }
 .gossip header { flex-wrap: wrap-reverse; gap: 0.75rem; margin-bottom: 0; }
 .less-gossip { margin-right: auto; padding-block: 0.25rem; color: var(--pen); font-size: 0.9rem; font-weight: 700; }
 .spares { margin: 0; color: var(--ink-faint); font-size: 0.9rem; }

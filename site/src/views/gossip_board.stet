@@ -14,7 +14,7 @@ import ./rough_book { RoughBook }
 // A solved week's stamp goes above the scraps, where no number of them can push it out of sight.
 // The board takes the focus if the week is solved while it's in the rough book.
 pub view GossipBoard() {
-  <section class="gossip" tabindex="-1">
+  <section class="gossip stand-in" tabindex="-1">
     <header>
       <h2>"{weekday(sheet.today)}’s gossip"</h2>
       <LessGossipSwitch/>

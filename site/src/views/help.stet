@@ -10,7 +10,7 @@ pub view Help() {
   </button>
   if @is_open {
     <Dialog aria-label="How to play" class="help" on.close={@is_open = false}>
-      <h2 tabindex="-1" autofocus>"How to play"</h2>
+      <h2 class="stand-in" tabindex="-1" autofocus>"How to play"</h2>
       <Rules/>
       <h3>"Catching Pip out"</h3>
       <Tips/>

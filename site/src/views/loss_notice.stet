@@ -11,15 +11,20 @@ pub view LossNotice() {
     @is_showing = satchel.is_unreadable
   }
 
-  // This takes the focus when its button goes, so that a screen reader keeps its place.
-  <div class.loss={@is_showing} tabindex="-1">
+  // The table's heading moves up into the notice's place.
+  fn dismiss() {
+    Window.focus("table-heading")
+    @is_showing = false
+  }
+
+  <div class.loss={@is_showing}>
     <div role="alert">
       if @is_showing {
         "Your saved work couldn’t be read, so the tables are blank. The old copy has been kept."
       }
     </div>
     if @is_showing {
-      <button class="ghost icon" aria-label="Dismiss" on.click={@is_showing = false}>
+      <button class="ghost icon" aria-label="Dismiss" on.click={dismiss()}>
         <Icon name={icons.x}/>
       </button>
     }

@@ -34,7 +34,7 @@
 .words p { text-wrap: balance; }
 .rhyme span { color: var(--chalk-faint); font-size: 1.3rem; font-style: italic; }
 .rhyme .now { color: var(--chalk-yellow); text-decoration: underline 3px; text-underline-offset: 5px; }
-.buttons { display: flex; flex-wrap: wrap; place-content: start center; gap: 0.6rem; outline: none; }
+.buttons { display: flex; flex-wrap: wrap; place-content: start center; gap: 0.6rem; }
 
 /* These buttons come and go, so where they may need a second line, it's always kept. */
 @container playground (max-width: 29rem) {

@@ -1,4 +1,5 @@
 // The ring, with the day's exits in order and a line that says what's going on.
+import browser
 import icons { Icon }
 import ../rules/counting { Turn }
 import ../rules/trial { Trial }
@@ -21,6 +22,8 @@ pub view Playground() {
     run while show.frame is not none and show.wants_ring_in_view
     restart on show.trial
 
+    // The draw may scroll to whatever takes the focus, and the ring has the last word.
+    await next_draw()
     Window.scroll_into_view("playground")
   }
 
@@ -32,7 +35,7 @@ pub view Playground() {
     <Ring/>
     <Caption/>
     // This takes the focus if one of a try's buttons goes by itself.
-    <div class="buttons" role="group" aria-label="The show" tabindex="-1">
+    <div class="buttons stand-in" role="group" aria-label="The show" tabindex="-1">
       <button
         class="chalk icon"
         aria-label="Sound"
@@ -48,13 +51,14 @@ pub view Playground() {
   </section>
 }
 
-// On a phone the table is a screen away from the ring, so two of its cells are repeated here.
+// On a phone the table is a screen away from the ring, so two of its cells are repeated here. The
+// slip takes the focus if Undo turns the day, and a wider window hides it.
 view CountSlip() {
-  <div class="slip" key={sheet.today}>
+  <div class="slip stand-in" tabindex="-1" on.mount={focus.leave_when_hidden(element)}>
     <b>"{weekday(sheet.today)}:"</b>
-    <BeatsCell day={sheet.today} label="Beats to try"/>
+    <BeatsCell key={sheet.today} day={sheet.today} label="Beats to try"/>
     <span>"beats from"</span>
-    <StartCell day={sheet.today} label="Start to try"/>
+    <StartCell key={sheet.today} day={sheet.today} label="Start to try"/>
   </div>
 }
 
