@@ -4,7 +4,7 @@ A playground logic puzzle. Children in a ring count along a rhyme, and whoever g
 
     stet run --watch    # serves the page, and prints its address
     stet test           # runs the tests, some of which need Chromium
-    stet test --scripts # also runs the script in test/, which needs node
+    stet test --scripts # also runs the scripts in test/, which need node
     stet prove          # proves the claims
     stet release        # writes the site to site/dist
 
@@ -18,7 +18,7 @@ It's written in Stet, whose pages are experimental. It has only been tried in Ch
 - **Hint** takes one step and gives its reason, or takes back a mistake. Ctrl+Z undoes, and Ctrl+Shift+Z redoes.
 - For a harder week, switch on **Less gossip**, beside the gossip's heading. It puts away the scraps that you can do without, and says how many. With a keyboard, Space works it.
 - A solved week is stamped "Caught out!", and gets a report of Pip's rhymes. The picked day's gossip stays on show, without Hint and the rough book.
-- With a keyboard, press Enter on a day to pick it. Tab visits that day's cells, and skips the others. The squares are one Tab stop, with arrows between them. X crosses one off, T tries it, and Enter or Space does whichever is picked above the grid. Putting a try away goes back to its square.
+- With a keyboard, press Enter on a day to pick it. Tab visits that day's cells, and skips the others. The squares are one Tab stop, with arrows between them. X crosses one off, T tries it, and Enter or Space does whichever is picked above the grid. Putting a try away goes back to its square, and "On to" goes to the day that it picks.
 - There are three levels, of five, six and eight children, and each numbered week is another puzzle. The address names the puzzle, so you can send it to a friend. A link moves your place, as any week that you open does.
 - To go to any week, type its number where the week is shown, and press Enter or leave the field. Escape puts the number back. A week is digits alone, worth 1 to 9999, and spaces around it and leading zeros are fine. Anything else opens nothing, and the page says so until you type again, press Escape in the field or open another week.
 - Your work is kept in the browser, with two limits. It may not outlast a crash: a browser that's killed can lose up to its last minute of work. Nor does it outlast damage: one unreadable value, which the page itself never writes, blanks every week. A page that opens on such a save says so until you dismiss the notice, and can be played meanwhile.
@@ -27,6 +27,7 @@ It's written in Stet, whose pages are experimental. It has only been tried in Ch
 - Pressing a level opens its latest week from any tab, even if that level is already picked. If that's another week, the steps to undo go, though the work is kept.
 - On a phone on its side, a try's result and buttons are below the screen, and need a scroll.
 - A day's spoken name doesn't say whether it's solved.
+- Back and Forward put the scroll where it was, which may leave the focus out of sight.
 
 ## The rules that it keeps
 1. A rhyme has 3 to 12 beats, and may start on anyone. Beat 1 falls on the starting child. The count goes clockwise, skips those who are out, and resumes on the child after whoever just left.
@@ -52,10 +53,13 @@ It's written in Stet, whose pages are experimental. It has only been tried in Ch
 21. Less gossip is off at first. It's one setting for every level, week and tab, which the browser remembers, and it isn't in the address.
 22. A hint's words move nothing that can be pressed, as they come, change or go, however the page is scrolled. It keeps room for the longest hint, and for the longest caption under the ring. The page may still go to the ring for a show, and the hint that solves a week takes Hint and the rough book away.
 23. A run of picks in one cell is one step to undo and redo, as if its last option had been picked at once. It ends when the cell is left or pressed with the pointer, at an undo, or at any other change. A run that ends where it began adds no step, and what could be redone still can.
-24. A pick made by keys in a closed cell never scrolls the page, even if it solves the row. The hand still acts the game out. For any other show the page goes to the ring, as when a row is solved by mouse, by finger or from a cell's open list.
+24. A pick made by keys in a closed cell never scrolls the page, even if it solves the row. The hand still acts the game out. For any other show the page goes to the ring, as when a row is solved by mouse, by finger or from a cell's open list, even by keys.
 25. What a square does stays as it was picked while that week is open, even if the week is solved meanwhile.
 26. With forced colors, light or dark, the ring's writing and marks are plain to see. A square that's out is hatched, or has its own cross.
 27. A button that becomes disabled, such as a week's arrow that can go no further, keeps the keyboard's focus and shows it. Otherwise Tab skips it.
+28. For a player using keys, the page never drops the focus, and whatever has it shows it. A cell shows it even after a click. A mark moves nothing, and moving the focus writes nothing.
+29. "On to", pressed by a key, takes the focus to the picked day's button, in sight. So does anything else that would drop it, such as Back to another week, or widening the window until the cells beside the ring go. By mouse or finger, "On to" doesn't go to the table.
+30. When the focused control goes in any other way, the part round it takes the focus: the buttons under the ring, the gossip, or the slip beside the ring. After Dismiss, the table's heading does. Such a part is marked only while the last thing pressed was a key, which may be Ctrl+Z. It's then brought into sight too, unless the page goes to the ring for a show.
 
 ## What's proved
 These hold for every puzzle. The claims are in site/src/rules. Rule 1's way of counting is written out in brief.stet, which shares no code with the page's own count. The games, the marking, the hand and the chalk are each proved to follow it.
@@ -94,8 +98,9 @@ Three limits apply throughout:
 - **Rule 22.** Every control's place is compared before and after hints, crosses and undos, in eight windows from 310 to 1366 wide. No hint in the first 52 weeks of each level has more letters than the one that room is kept for.
 - **Rule 23.** Drawn runs of keys, ended in each way, have to leave the same steps to undo and redo as picking each run's last option at once.
 - **Rules 24 and 25.** Keys go through all the options of a week's last cell and back, in the table and beside the ring, in five windows. The scroll and the cell's place mustn't change on the way, and the screen has to end as it began.
-- **Rule 26.** test/forced_colors.mjs takes pictures at seven stages of play, with Chromium's light and dark forced colors. Writing has to have a contrast of 4.5, and the ring's marks and the squares' of 3. Whether the children's figures, the focus ring and the marks look right can only be checked by eye, and no real high contrast theme has been tried.
-- **Rule 27,** on both arrows, and on the other buttons as a row is undone and redone. That the focus shows is only checked by eye.
+- **Rule 26.** test/forced_colors.mjs takes pictures at seven stages of play, with Chromium's light and dark forced colors. Writing has to have a contrast of 4.5, and the ring's marks and the squares' of 3. Whether the children's figures and the marks look right can only be checked by eye, and no real high contrast theme has been tried.
+- **Rule 27,** on both arrows, and on the other buttons as a row is undone and redone. That a disabled button shows the focus is only checked by eye.
+- **Rules 28 to 30.** The scripts test/focus_*.mjs use real keys, clicks and taps, and compare a picture of the focus with one where nothing has it. A mark has to be in sight, move nothing, and have as many pixels at a contrast of 3 as a line all round it. They tab through the page in five scenes, two with forced colors, press Enter on each kind of control, and take controls away by a try's end, Undo, Redo, Back and a wider window. Whether a mark looks as plain as a button's can only be checked by eye. So can whether a marked cell is easy to read: in Seniors on a phone, the ring touches the writing.
 - That the scraps, the rough book, Hint and the ring are in sight together at 1280 by 800, on Monday of Seniors week 7. That takes a scroll down the page, which the ring follows.
 - **Rules 9 and 10,** and reading a typed week. Runs of typed numbers, arrows, levels and links are compared with a model after each move, and Back and Forward are tried on each kind of history.
 - That a solved week keeps each day's gossip, and has its stamp in sight at 1280 by 800.
@@ -106,7 +111,7 @@ Three limits apply throughout:
 The sound runs without error in a test, but nobody has listened to it. The spoken names of the chalk and the squares are tested, and so is that Less gossip is a switch, that a try's result is a status, and that a refused week and an unreadable save are alerts, but the page hasn't been tried with a screen reader.
 
 ## The code
-In site/src, rules/ has the puzzle, rules/proofs/ has its longer lemmas, words/ has its sentences, state/ has the vars and views/ draws them. The page tests are beside app.stet, and test/ has the script that looks at forced colors.
+In site/src, rules/ has the puzzle, rules/proofs/ has its longer lemmas, words/ has its sentences, state/ has the vars and views/ draws them. The page tests are beside app.stet, and test/ has the scripts that look at forced colors and the focus.
 
 Saved work and shared links name a puzzle by its level and week. So a change to how setter.stet or rumors.stet draws random numbers would change the puzzle that they open, and rules/published.tests then fails.
 
