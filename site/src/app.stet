@@ -39,7 +39,10 @@ view Page() {
       <div class="controls"><WeekPicker/><Help/></div>
     </header>
     <LossNotice/>
-    <main key={(sheet.choice.level, sheet.choice.week)} style.min-height="{viewport.least_height}px">
+    <main
+      key={(sheet.choice.level, sheet.choice.week)}
+      style.min-height="{viewport.least_height}px"
+    >
       <div class="notebook">
         <section>
           <header>

@@ -8,12 +8,13 @@ import ./show
 // away. So this keeps the height that it had, for that day and that size of window.
 var kept: (Choice, Size, F64)? = none
 
-pub live least_height =
-  if @kept is some((choice, day, height)) and choice == sheet.choice and day == sheet.today {
-    height
-  } else {
-    0.0
-  }
+pub live least_height = if @kept is some((choice, day, height))
+    and choice == sheet.choice
+    and day == sheet.today {
+  height
+} else {
+  0.0
+}
 
 task let_go_on_resize {
   run while @kept is not none

@@ -7,8 +7,7 @@ import ./names { ordinal }
 import ./quotes { cite, longest_citation }
 import ./squares { name_game }
 
-pub const longest_hint =
-  "To send Mei out 2nd, 12 beats would have to start on Mei. But {longest_citation} So it can’t be 12."
+pub const longest_hint = "To send Mei out 2nd, 12 beats would have to start on Mei. But {longest_citation} So it can’t be 12."
 pub const longest_solving_hint = "Counting on after Mei, beat 12 lands on Mei, who’s out 2nd."
 
 pub fn explain(hint: Hint, puzzle: Puzzle, today: Size) -> Text {
