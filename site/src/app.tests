@@ -1,5 +1,7 @@
 import test_tabs { css, open_tab }
-import ./playing { cross_off, fill, games_left, read_row, solve_monday, square }
+import ./playing {
+  cross_off, fill, games_left, read_advice, read_row, seniors_7, solve_monday, square,
+}
 
 with test_tabs
 
@@ -54,7 +56,7 @@ test "a row that counts out properly but breaks the gossip is marked wrong" {
 }
 
 test "the cells offer every start, every length and every position that isn't printed" {
-  tab = open_tab("/?level=seniors&week=7")
+  tab = open_tab(seniors_7)
   (column, options) = each(
     ("Start", "? Ada Dot Eli Gus Ivy Joe Mei Pip"),
     ("Beats", "? 3 4 5 6 7 8 9 10 11 12"),
@@ -85,14 +87,14 @@ test "each hint takes one step and says why, until the row is solved" {
   expect read_row(tab, 1) == "2nd 1st 3rd Won 4th Pip 4" and tab.is_disabled("Hint")
 
   tab.click("On to Tuesday")
-  expect tab.count(css(".advice")) == 0
+  expect read_advice(tab) == []
   tab.click("Hint")
-  expect tab.texts(css(".advice")) == [
+  expect read_advice(tab) == [
     "Dot says, “It started on whoever was out 2nd on Monday.” So it didn’t start on Fay, Gus, Pip or Ivy.",
   ]
   tab.click("Hint")
   tab.click("Hint")
-  expect tab.texts(css(".advice"))
+  expect read_advice(tab)
     == ["Once Gus is out, the last beat has to land on Ben. So it can’t be 8."]
 }
 
@@ -106,7 +108,7 @@ test "hints cross off starts, and then the lengths that have no game left" {
     (2, "Only one length is left: 10 beats."),
   ] {
     tab.click("Hint")
-    expect tab.has_text(css(".advice"), advice) and games_left(tab) == "{left} games left"
+    expect read_advice(tab)[0].contains(advice) and games_left(tab) == "{left} games left"
   }
 }
 
@@ -120,7 +122,7 @@ test "hints take back crosses on the answer's start and square, one each" {
   }
 
   expect games_left(tab) == "25 games left"
-  expect tab.texts(css(".advice")) == [
+  expect read_advice(tab) == [
     "Ada says, “That rhyme had an even number of beats. I marched to it.” So it can’t be 3, 5, 7, 9 or 11.",
   ]
 }
@@ -129,7 +131,7 @@ test "a hint doesn't lean on a day that hasn't been solved" {
   tab = open_tab("/")
   tab.click("Tuesday")
   tab.click("Hint")
-  expect tab.texts(css(".advice")) == ["This gossip mentions Monday, so solve that row first."]
+  expect read_advice(tab) == ["This gossip mentions Monday, so solve that row first."]
   expect tab.count(css(".length[aria-pressed=true]")) == 0
 }
 
@@ -138,22 +140,22 @@ test "a hint doesn't lean on a day that's filled in wrongly" {
   fill(tab, "Monday", "Gus 2nd, Ivy 3rd, Ben 4th, Start Gus, Beats {each(4, 5)}")
   tab.click("Tuesday")
   tab.click("Hint")
-  expect tab.texts(css(".advice")) == ["This gossip mentions Monday, so solve that row first."]
+  expect read_advice(tab) == ["This gossip mentions Monday, so solve that row first."]
 }
 
 test "a hint about the start shows the first count" {
   tab = open_tab("/")
   fill(tab, "Monday", "Beats 4")
   tab.click("Hint")
-  expect tab.texts(css(".advice")) == ["To send Fay out 1st, 4 beats have to start on Pip."]
+  expect read_advice(tab) == ["To send Fay out 1st, 4 beats have to start on Pip."]
   expect tab.texts(css(".turn[aria-pressed=true] small")) == ["1st out"]
 }
 
 test "a hint waits for the day before only, and only if the gossip mentions it" {
-  tab = open_tab("/?level=seniors&week=7")
+  tab = open_tab(seniors_7)
   tab.click("Thursday")
   tab.click("Hint")
-  expect tab.texts(css(".advice")) == ["This gossip mentions Wednesday, so solve that row first."]
+  expect read_advice(tab) == ["This gossip mentions Wednesday, so solve that row first."]
 
   tab.click("Wednesday")
   fill(tab, "Wednesday", "Start Dot, Beats 3")

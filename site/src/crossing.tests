@@ -1,10 +1,7 @@
 import test_tabs { css, open_blank_tab, open_tab, role, wait }
-import ./playing { cross_off, fill, games_left, read_row, square, try_game }
-import ./playing { solve_monday, solve_tuesday, solve_wednesday }
+import ./playing { cross_off, fill, games_left, read_row, seniors_7, solve_week, square, try_game }
 
 with test_tabs
-
-const seniors_7 = "/?level=seniors&week=7"
 
 test "lengths, starts and squares are crossed off apart, and are kept with their row" {
   set_time_limit(120s)
@@ -119,9 +116,7 @@ test "the squares are one Tab stop, with arrows between them that stop at the ed
 
 test "a square keeps the focus as Undo turns the day, and a solved week's board takes it" {
   tab = open_tab("/")
-  solve_monday(tab)
-  solve_tuesday(tab)
-  solve_wednesday(tab)
+  solve_week(tab)
   expect tab.count(css(".rough-book")) == 0
   tab.click("Undo")
   tab.click("Monday")

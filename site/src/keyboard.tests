@@ -1,6 +1,6 @@
 // These move the focus as a person does, through each control on the way.
 import test_tabs { BrowserTab, css, open_tab, role, wait }
-import ./playing { fill, read_row, solve_monday, solve_tuesday, solve_wednesday }
+import ./playing { fill, read_row, seniors_7, solve_monday, solve_tuesday, solve_wednesday }
 import ./words/reader { days }
 
 with test_tabs
@@ -27,7 +27,7 @@ test "going back from Tuesday's cell to the eraser rubs out Tuesday" {
 test "whichever day is chosen, Tab reaches all that works on it, and never turns to another" {
   set_time_limit(120s)
   day = days[each(0..5)]
-  tab = open_tab("/?level=seniors&week=7")
+  tab = open_tab(seniors_7)
   walk_to(tab, day)
   tab.press("enter")
   columns = tab.texts(css("thead th")).filter(column => tab.is_visible("{column} on {day}"))

@@ -1,6 +1,6 @@
 import test_tabs { BrowserTab, css, open_tab, role, wait }
 import ./playing {
-  fill, games_left, read_caption, read_row, solve_monday, solve_tuesday, solve_wednesday, try_game,
+  fill, games_left, read_advice, read_caption, read_row, seniors_7, solve_week, try_game,
 }
 
 with test_tabs
@@ -13,10 +13,8 @@ fn tellers(tab: BrowserTab) -> List<Text> { tab.texts(css(".teller")) }
 
 fn spares(tab: BrowserTab) -> List<Text> { tab.texts(css(".spares")) }
 
-fn advice(tab: BrowserTab) -> List<Text> { tab.texts(css(".advice")) }
-
 test "the switch puts a spare scrap away, and brings it back" {
-  tab = open_tab("/?level=seniors&week=7")
+  tab = open_tab(seniors_7)
   all_three = tab.texts(css(".scrap"))
   expect tellers(tab) == ["Ben, watching", "Cal, watching", "Ada"]
   expect not is_on(tab) and spares(tab) == []
@@ -35,18 +33,18 @@ test "a hint goes by the scraps on show, and doesn't wait for a day that none of
   tab = open_tab("/?level=seniors&week=1")
   tab.click("Friday")
   tab.click("Hint")
-  expect advice(tab) == ["This gossip mentions Thursday, so solve that row first."]
+  expect read_advice(tab) == ["This gossip mentions Thursday, so solve that row first."]
   flip(tab)
-  expect advice(tab) == [] and spares(tab) == ["3 spare scraps are put away."]
+  expect read_advice(tab) == [] and spares(tab) == ["3 spare scraps are put away."]
   expect tellers(tab) == ["Gus, watching"]
   expect tab.texts(css(".scrap q")) == ["The one it started on was out 6th."]
   tab.click("Hint")
-  expect advice(tab) == [
+  expect read_advice(tab) == [
     "To send Ivy out 3rd, 3 beats would have to start on Ivy. But Gus says, “The one it started on was out 6th.” So it can’t be 3.",
   ]
   expect games_left(tab) == "72 games left"
   flip(tab)
-  expect advice(tab) == [] and games_left(tab) == "72 games left"
+  expect read_advice(tab) == [] and games_left(tab) == "72 games left"
 }
 
 test "a day with no spare scrap is as it was" {
@@ -57,7 +55,7 @@ test "a day with no spare scrap is as it was" {
   expect tab.texts(css(".length[aria-pressed=true]")) == ["3", "5", "7", "9", "11"]
   tab.click("Tuesday")
   tab.click("Hint")
-  expect advice(tab) == ["This gossip mentions Monday, so solve that row first."]
+  expect read_advice(tab) == ["This gossip mentions Monday, so solve that row first."]
 }
 
 test "a verdict quotes a scrap that's on show" {
@@ -76,7 +74,7 @@ test "a verdict quotes a scrap that's on show" {
 }
 
 test "switching leaves a try on show, and adds nothing to undo" {
-  tab = open_tab("/?level=seniors&week=7")
+  tab = open_tab(seniors_7)
   tab.click("Hint")
   expect games_left(tab) == "40 games left"
   try_game(tab, "6 beats from Pip")
@@ -93,7 +91,7 @@ test "switching leaves a try on show, and adds nothing to undo" {
 }
 
 test "a try that's under way goes on to its result, whichever tab switches" {
-  (tab, other) = (open_tab("/?level=seniors&week=7"), open_tab("/"))
+  (tab, other) = (open_tab(seniors_7), open_tab("/"))
   try_game(tab, "4 beats from Dot")
   if each(false, true) { flip(tab) } else { flip(other) }
   expect is_on(tab) and tab.is_visible("Skip") and games_left(tab) == "80 games left"
@@ -102,9 +100,9 @@ test "a try that's under way goes on to its result, whichever tab switches" {
 }
 
 test "the setting is remembered, is the same in every tab, and isn't in the address" {
-  one = open_tab("/?level=seniors&week=7")
+  one = open_tab(seniors_7)
   flip(one)
-  expect one.address() == "/?level=seniors&week=7"
+  expect one.address() == seniors_7
   one.reload()
   expect is_on(one) and tellers(one) == ["Cal, watching", "Ada"]
   other = open_tab("/?level=seniors&week=1")
@@ -124,12 +122,12 @@ test "the setting follows the player to another level and week" {
 }
 
 test "no hint is ever left quoting a scrap that's put away, whichever tab switches" {
-  (tab, other) = (open_tab("/?level=seniors&week=7"), open_tab("/"))
+  (tab, other) = (open_tab(seniors_7), open_tab("/"))
   tab.click("Hint")
-  expect tab.has_text(css(".advice"), "Ben says")
+  expect read_advice(tab)[0].contains("Ben says")
   switcher = if each(false, true) { tab } else { other }
-  always(() => tellers(tab).has("Ben, watching") or advice(tab) == [], () => flip(switcher))
-  expect is_on(tab) and advice(tab) == []
+  always(() => tellers(tab).has("Ben, watching") or read_advice(tab) == [], () => flip(switcher))
+  expect is_on(tab) and read_advice(tab) == []
   tab.click("Undo")
   expect games_left(tab) == "80 games left"
 }
@@ -144,9 +142,7 @@ test "what's written for the day before has no say in what's spare" {
 
 test "a solved week stays solved, and has its spare scraps put away" {
   tab = open_tab("/")
-  solve_monday(tab)
-  solve_tuesday(tab)
-  solve_wednesday(tab)
+  solve_week(tab)
   flip(tab)
   expect tab.is_visible("Caught out!") and tab.count(css(".day .right")) == 3
   expect tellers(tab) == ["Mei, watching", "Gus", "Cal, watching"]
@@ -154,7 +150,7 @@ test "a solved week stays solved, and has its spare scraps put away" {
 }
 
 test "the switch works when its setting is damaged or can't be saved" {
-  tab = open_tab("/?level=seniors&week=7")
+  tab = open_tab(seniors_7)
   fill(tab, "Monday", "Beats 6")
   tab.store(:local, "less_gossip", "[oops")
   tab.set_storage_full(each(false, true))
@@ -165,7 +161,7 @@ test "the switch works when its setting is damaged or can't be saved" {
 }
 
 test "Space works the switch, which keeps the focus and lets Undo's keys through" {
-  tab = open_tab("/?level=seniors&week=7")
+  tab = open_tab(seniors_7)
   tab.click("Hint")
   tab.press_in("Less gossip", "space")
   expect is_on(tab) and tab.is_focused("Less gossip")

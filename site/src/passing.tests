@@ -1,8 +1,8 @@
 // Keys may solve a row on their way to another option, so they leave the page where it is.
 import test_tabs { BrowserTab, css, open_blank_tab, open_tab, wait }
 import ./playing {
-  fill, games_left, read_caption, scroll_to_foot, solve_monday, solve_tuesday, solve_wednesday,
-  square,
+  fill, games_left, read_caption, scroll_to_foot, seniors_7, solve_by_hints, solve_monday,
+  solve_tuesday, solve_week, square,
 }
 import ./rules/setter { set_puzzle }
 
@@ -54,7 +54,7 @@ fn open_nearly_solved(width: Int, height: Int) -> BrowserTab {
   tab = open_blank_tab()
   tab.resize(width, height)
   tab.store(:local, "tables", "\{\"seniors 7\":[{rows.join(",")}]}")
-  tab.visit("/?level=seniors&week=7")
+  tab.visit(seniors_7)
   tab
 }
 
@@ -91,7 +91,8 @@ test "keys that spoil a solved week and mend it leave their cell where it is" {
   set_time_limit(120s)
   (width, height, cell) = each((1280, 900, "Start on Friday"), (390, 844, "Start to try"))
   tab = open_nearly_solved(width, height)
-  while not tab.is_visible("Caught out!") { tab.click("Hint") }
+  solve_by_hints(tab)
+  expect tab.is_visible("Caught out!")
   tab.click("Skip")
   scroll_to_foot(tab)
   tab.focus(cell)
@@ -126,9 +127,7 @@ test "after keys in a cell, a pick with the pointer, or Act it out, still goes t
 test "what a square does stays as it was picked, until another week is opened" {
   tab = open_tab("/")
   tab.click("Try a game")
-  solve_monday(tab)
-  solve_tuesday(tab)
-  solve_wednesday(tab)
+  solve_week(tab)
   tab.click(each("Undo", "Rub out this row"))
   expect tab.attribute("Try a game", "aria-pressed") == "true"
   tab.click("Next week")

@@ -1,5 +1,5 @@
 import test_tabs { css, open_blank_tab, open_tab, wait }
-import ./playing { read_row, solve_monday, solve_tuesday, solve_wednesday, square, try_game }
+import ./playing { read_row, seniors_7, solve_monday, solve_week, square, try_game }
 
 with test_tabs
 
@@ -48,9 +48,7 @@ test "on a phone, a week can be typed, and a refusal fits without moving anythin
 test "a solved week's stamp fits a phone, beside the longest heading" {
   tab = open_tab("/")
   tab.resize(each(320, 360), 740)
-  solve_monday(tab)
-  solve_tuesday(tab)
-  solve_wednesday(tab)
+  solve_week(tab)
   wait(1s)
   (stamp, paper) = (tab.bounding_box(css(".stamp")), tab.bounding_box(css(".notebook")))
   expect stamp.x >= paper.x and stamp.x + stamp.width <= paper.x + paper.width
@@ -60,9 +58,7 @@ test "a solved week's stamp fits a phone, beside the longest heading" {
 test "on a phone, Less gossip is beside the longest heading, and clear of the stamp" {
   tab = open_tab("/")
   tab.resize(390, 800)
-  solve_monday(tab)
-  solve_tuesday(tab)
-  solve_wednesday(tab)
+  solve_week(tab)
   if each(false, true) { tab.click("Less gossip") }
   wait(1s)
   (heading, label) = (tab.bounding_box(css(".gossip h2")), tab.bounding_box(css(".less-gossip")))
@@ -74,7 +70,7 @@ test "on a phone, Less gossip is beside the longest heading, and clear of the st
 }
 
 test "the rough book fits a phone, with squares big enough to tap" {
-  tab = open_tab("/?level=seniors&week=7")
+  tab = open_tab(seniors_7)
   tab.resize(each(360, 390), 800)
   expect not tab.overflows_horizontally(css("html"))
   expect not tab.overflows_horizontally(css(".rough-book"))
@@ -82,7 +78,7 @@ test "the rough book fits a phone, with squares big enough to tap" {
 }
 
 test "on a phone, each try brings the ring into view, and putting it away goes back to its square" {
-  tab = open_tab("/?level=seniors&week=7")
+  tab = open_tab(seniors_7)
   tab.resize(390, 800)
   for game in ["4 beats from Dot", "8 beats from Joe"] {
     try_game(tab, game)

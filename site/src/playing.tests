@@ -6,6 +6,9 @@
 //     Wednesday  8 beats from Pip   Ben, Ivy, Gus, Fay
 import test_tabs { BrowserTab, css, wait }
 
+// Its ring is Ada, Dot, Eli, Gus, Ivy, Joe, Mei and Pip, and on Monday Ivy is printed 1st.
+pub const seniors_7 = "/?level=seniors&week=7"
+
 // Fills in cells of a day's row, as in "Ben 2nd, Start Pip".
 pub fn fill(tab: BrowserTab, day: Str, cells: Str) {
   for cell in cells.split_text(", ") {
@@ -24,6 +27,18 @@ pub fn solve_tuesday(tab: BrowserTab) {
 
 pub fn solve_wednesday(tab: BrowserTab) {
   fill(tab, "Wednesday", "Ben 1st, Ivy 2nd, Fay 4th, Start Pip, Beats 8")
+}
+
+pub fn solve_week(tab: BrowserTab) {
+  solve_monday(tab)
+  solve_tuesday(tab)
+  solve_wednesday(tab)
+}
+
+// Solves the day that's picked, in any week.
+pub fn solve_by_hints(tab: BrowserTab) {
+  solved = tab.count(css(".day .right"))
+  while tab.count(css(".day .right")) == solved { tab.click("Hint") }
 }
 
 // Reads a row of the table, where Monday is 1.
@@ -51,6 +66,23 @@ pub fn tap(tab: BrowserTab, names: Str) {
 }
 
 pub fn read_caption(tab: BrowserTab) -> Text { tab.texts(css(".caption")).join(" ") }
+
+// Reads the hint's words. The list is empty if there are none.
+pub fn read_advice(tab: BrowserTab) -> List<Text> { tab.texts(css(".advice")) }
+
+pub fn read_pointed_at(tab: BrowserTab) -> Text { tab.texts(css(".pointed_at .name")).join(" ") }
+
+// Follows the hand to the end of the show, and returns what `read_beat` gives each time it changes.
+pub fn watch_hand<T: Copy + Equal>(tab: BrowserTab, read_beat: fn() -> T) -> List<T> {
+  var seen = List<T>()
+  while tab.is_visible("Skip") {
+    beat = read_beat()
+    if seen.last() != beat { seen.push(beat) }
+    wait(100ms)
+  }
+
+  seen
+}
 
 // The rough book's square for a game, such as "4 beats from Dot".
 pub fn square(game: Str) -> Text { css(".square[aria-label^='{game},']") }

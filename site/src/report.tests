@@ -1,14 +1,12 @@
 import test_tabs { css, open_tab, wait }
-import ./playing { solve_monday, solve_tuesday, solve_wednesday }
+import ./playing { solve_by_hints, solve_week }
 import ./words/reader { days }
 
 with test_tabs
 
 test "a solved week still shows the gossip of the day that's picked" {
   tab = open_tab("/")
-  solve_monday(tab)
-  solve_tuesday(tab)
-  solve_wednesday(tab)
+  solve_week(tab)
   expect tab.is_visible("Caught out!") and tab.texts(css(".scrap")).size == 4
   if each(false, true) { tab.reload() }
   tab.click("Monday")
@@ -33,7 +31,7 @@ test "solving a week takes no day's gossip away, and leaves the stamp in sight" 
     tab.click(day)
     scraps = tab.texts(css(".scrap"))
     expect not scraps.is_empty()
-    while tab.count(css(".day .right")) == gossip.size { tab.click("Hint") }
+    solve_by_hints(tab)
     expect tab.texts(css(".scrap")) == scraps
     gossip.push(scraps)
   }

@@ -1,5 +1,5 @@
 import test_tabs { BrowserTab, css, open_tab, role }
-import ./playing { fill, read_caption, read_row, solve_monday, tap }
+import ./playing { fill, read_caption, read_row, seniors_7, solve_by_hints, solve_monday, tap }
 import ./words/reader
 
 with test_tabs
@@ -30,7 +30,7 @@ test "a screen reader is told whose chalk is whose" {
 test "at every count, all the chalk that's drawn is read out with its child's name" {
   set_time_limit(120s)
   tab = open_tab("/?level={each("infants", "juniors", "seniors")}&week=7")
-  while tab.is_enabled("Hint") { tab.click("Hint") }
+  solve_by_hints(tab)
   names = tab.texts(css(".player .name"))
   for gone, place in reader.places[..names.size - 1] {
     tab.click("{place} count")
@@ -44,7 +44,7 @@ test "at every count, all the chalk that's drawn is read out with its child's na
 }
 
 test "the chalk goes all the way round a ring of eight" {
-  tab = open_tab("/?level=seniors&week=7")
+  tab = open_tab(seniors_7)
   expect read_chalk(tab) == "4 11 | 5 12 | 6 | 7 |  | 1 8 | 2 9 | 3 10"
 }
 

@@ -1,6 +1,6 @@
 import json
 import test_tabs { BrowserTab, css, open_blank_tab, open_tab, role }
-import ./playing { fill, read_row, solve_monday }
+import ./playing { fill, read_row, seniors_7, solve_monday }
 
 with test_tabs
 
@@ -129,7 +129,7 @@ test "work that an earlier version saved opens in the same puzzle" {
   tab.store(:local, "tables", `{"seniors 7":[` + "{monday},{tuesday}" + `]}`)
   tab.store(:local, "bookmarks", `[{"level":"seniors","week":7}]`)
   later = open_tab("/")
-  expect later.address() == "/?level=seniors&week=7"
+  expect later.address() == seniors_7
   expect read_row(later, 1) == "7th 3rd 2nd 4th 1st 6th 5th Won Pip 6"
   expect read_row(later, 2) == "? 1st ? ? 3rd ? ? Won ? ?"
   expect later.count(css(".day .right")) == 1
@@ -146,7 +146,7 @@ test "a week with every cross that it can have opens, and is saved as it was" {
       + json.encode(starts.flat_map(seat => lengths.map(beats => (seat, beats)))),
   ].join(",")
   tab = open_on(`{"seniors 7":[` + List.filled(5, "\{{crosses}}").join(",") + "]}")
-  tab.visit("/?level=seniors&week=7")
+  tab.visit(seniors_7)
   tab.click("Friday")
   for _ in 0..2 { tab.click("Cross off Pip") }
   expect tab.count(css(".square.crossed")) == 80 and tab.is_visible("No games left")

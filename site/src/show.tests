@@ -1,25 +1,19 @@
 import test_tabs { BrowserTab, css, open_tab, wait }
-import ./playing { fill, read_caption, read_row, solve_monday, tap }
+import ./playing { fill, read_caption, read_pointed_at, read_row, solve_monday, tap, watch_hand }
 
 with test_tabs
 
 // Returns each word of the show, with the child that it falls on.
-fn watch(tab: BrowserTab) -> Text {
-  var seen = List<Text>()
-  while tab.is_visible("Skip") {
-    beat = (tab.texts(css(".rhyme .now")) + tab.texts(css(".pointed_at .name"))).join(" ")
-    if seen.last() != beat { seen.push(beat) }
-    wait(100ms)
-  }
-
-  seen.join(" ")
+fn read_show(tab: BrowserTab) -> Text {
+  watch_hand(tab, () => "{tab.texts(css(".rhyme .now")).join(" ")} {read_pointed_at(tab)}")
+    .join(" ")
 }
 
 test "solving a row has the hand act it out, a word to a child" {
   tab = open_tab("/")
   expect tab.is_disabled("Act it out")
   solve_monday(tab)
-  expect watch(tab)
+  expect read_show(tab)
     == [
       "Ip, Pip dip, Ivy you Ben skip! Fay",
       "Ip, Gus dip, Pip you Ivy skip! Ben",
@@ -44,7 +38,7 @@ test "a wrong row is acted out as far as its first mistake" {
   fill(tab, "Monday", "Gus 2nd, Ben 3rd, Ivy 4th, Start Pip, Beats 4")
   tab.click("Act it out")
   tap(tab, "Ivy")
-  expect watch(tab) == "Ip, Pip dip, Ivy you Ben skip! Fay Ip, Gus dip, Pip you Ivy skip! Ben"
+  expect read_show(tab) == "Ip, Pip dip, Ivy you Ben skip! Fay Ip, Gus dip, Pip you Ivy skip! Ben"
   expect read_caption(tab) == "Not quite: 4 beats from Pip would send Ben out 2nd."
   expect tab.texts(css(".turn[aria-pressed=true] small")) == ["2nd out"]
   expect read_row(tab, 1) == "3rd 1st 2nd Won 4th Pip 4"
@@ -54,7 +48,7 @@ test "a row that counts out properly is acted out in full, even if it breaks the
   tab = open_tab("/")
   fill(tab, "Monday", "Gus 2nd, Ivy 3rd, Ben 4th, Start Gus, Beats 5")
   tab.click("Act it out")
-  expect watch(tab)
+  expect read_show(tab)
     == [
       "Ickle, Gus ockle, Pip off Ivy you Ben toddle! Fay",
       "Ickle, Gus ockle, Pip off Ivy you Ben toddle! Gus",
@@ -67,7 +61,7 @@ test "a row whose first count is wrong gets only that count" {
   tab = open_tab("/")
   fill(tab, "Monday", "Ben 2nd, Gus 3rd, Ivy 4th, Start Ben, Beats 3")
   tab.click("Act it out")
-  expect watch(tab) == "Out Ben goes Fay you! Gus"
+  expect read_show(tab) == "Out Ben goes Fay you! Gus"
 }
 
 test "the show stops for good when it's interrupted" {
@@ -86,7 +80,7 @@ test "sound is off until it's asked for, and the show runs to its end with it on
   tab.click("Sound")
   expect tab.attribute("Sound", "aria-pressed") == "true"
   solve_monday(tab)
-  expect watch(tab).ends_with("skip! Ivy")
+  expect read_show(tab).ends_with("skip! Ivy")
 }
 
 test "each child steps out once the last beat has landed on them" {

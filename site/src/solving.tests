@@ -1,6 +1,6 @@
 // These play from what's on the screen, and never look up an answer.
-import test_tabs { BrowserTab, css, open_tab, wait }
-import ./playing { fill, read_row }
+import test_tabs { BrowserTab, css, open_tab }
+import ./playing { fill, read_pointed_at, read_row, watch_hand }
 import ./words/reader { Guess, all_guesses, chant, days, places }
 
 with test_tabs
@@ -79,21 +79,19 @@ test "in a ring of any size, the hand turns clockwise to where the child with th
   tab = open_tab("/?level={each("infants", "juniors", "seniors")}&week=7")
   guess = deduce(tab, [])
   write_down(tab, "Monday", guess)
+  beats = watch_hand(tab, () => {
+    (read_pointed_at(tab), read_style(tab, ".hand", "deg")[0], read_place(tab, ".pointed_at"))
+  })
+
   var named = List<Text>(), latest_angle = -1.0
-  while tab.is_visible("Skip") {
-    angle = read_style(tab, ".hand", "deg")[0]
-    if angle != latest_angle {
-      expect latest_angle < angle < latest_angle + 360.0
-      latest_angle = angle
-      named += tab.texts(css(".pointed_at .name"))
+  for (name, angle, place) in beats {
+    expect latest_angle < angle < latest_angle + 360.0
+    latest_angle = angle
+    named.push(name)
 
-      // The children stand 180 from the middle, to the nearest pixel.
-      aim = angle.to_radians()
-      expect read_place(tab, ".pointed_at")
-        == ((180.0 * aim.sin()).round(), (-180.0 * aim.cos()).round())
-    }
-
-    wait(200ms)
+    // The children stand 180 from the middle, to the nearest pixel.
+    aim = angle.to_radians()
+    expect place == ((180.0 * aim.sin()).round(), (-180.0 * aim.cos()).round())
   }
 
   expect named == chant(guess.ring, guess.start, guess.beats)

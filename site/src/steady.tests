@@ -1,12 +1,12 @@
 // Nothing moves from under the pointer as a hint's words come, change or go.
 import random
 import test_tabs { BoundingBox, BrowserTab, css, open_tab, wait }
-import ./playing { fill, games_left, read_row, scroll_to_foot, square }
-import ./playing { solve_monday, solve_tuesday }
+import ./playing {
+  fill, games_left, read_advice, read_row, scroll_to_foot, seniors_7, solve_monday, solve_tuesday,
+  square,
+}
 
 with test_tabs
-
-const seniors_7 = "/?level=seniors&week=7"
 
 fn press_twice_without_moving(tab: BrowserTab, target: Str, after_first: fn()) {
   tab.hover(target)
@@ -26,11 +26,11 @@ test "pressing Hint twice at the foot of the page takes two hints" {
   for _ in 0..5 { tab.click("Hint") }
   scroll_to_foot(tab)
   press_twice_without_moving(tab, css(".hint button svg"), () => {
-    expect tab.texts(css(".advice")) == ["Only one length is left: 6 beats."]
+    expect read_advice(tab) == ["Only one length is left: 6 beats."]
   })
 
   expect read_row(tab, 1).ends_with("Pip 6") and games_left(tab) == "8 games left"
-  expect tab.texts(css(".advice")) == ["To send Ivy out 1st, 6 beats have to start on Pip."]
+  expect read_advice(tab) == ["To send Ivy out 1st, 6 beats have to start on Pip."]
 }
 
 test "pressing a square twice at the foot of the page takes its cross back" {
@@ -105,12 +105,11 @@ test "the words of the hint that solved the week move nothing as they go" {
   tab.click("Hint")
   tab.click("4th count")
   scroll_to_foot(tab)
-  expect tab.is_visible("Caught out!") and tab.count(css(".advice")) == 1
+  expect tab.is_visible("Caught out!") and read_advice(tab).size == 1
   expect_words_in_the_clear(tab)
   before = tab.bounding_boxes(css(".scrap, .report, .ring"))
   expect_steady(tab, "Count out Fay")
-  expect tab.count(css(".advice")) == 0
-    and tab.bounding_boxes(css(".scrap, .report, .ring")) == before
+  expect read_advice(tab) == [] and tab.bounding_boxes(css(".scrap, .report, .ring")) == before
 }
 
 test "the buttons under the ring move nothing as they go with a hint or a cross" {

@@ -1,14 +1,12 @@
-// Seniors week 7 has Ada, Dot, Eli, Gus, Ivy, Joe, Mei and Pip, and on Monday Ivy is printed 1st.
 import test_tabs { BrowserTab, css, open_tab, role, wait }
 import ./playing {
-  cross_off, fill, games_left, read_boxes, read_caption, read_row, square, try_game,
+  cross_off, fill, games_left, read_boxes, read_caption, read_pointed_at, read_row, seniors_7,
+  solve_monday, solve_tuesday, square, try_game, watch_hand,
 }
-import ./playing { solve_monday, solve_tuesday }
 import ./words/reader { chant }
 
 with test_tabs
 
-const seniors_7 = "/?level=seniors&week=7"
 const fits = "That fits the table. Does it fit the gossip?"
 
 fn is_trying(tab: BrowserTab) -> Bool { tab.is_visible("Put it away") }
@@ -67,13 +65,7 @@ test "the hand counts a try from a full ring, whatever is written, and writes no
   try_game(tab, "5 beats from Gus")
   expect tab.count(css(".player.out")) == 0 and read_boxes(tab) == "? ? ? ?"
   expect read_caption(tab) == "Trying 5 beats from Gus."
-  var named = List<Text>()
-  while tab.is_visible("Skip") {
-    name = tab.texts(css(".pointed_at .name"))[0]
-    if named.last() != name { named.push(name) }
-    wait(200ms)
-  }
-
+  named = watch_hand(tab, () => read_pointed_at(tab))
   expect named == chant(["Ben", "Fay", "Gus", "Pip", "Ivy"], "Gus", 5)
   expect read_caption(tab) == fits and read_boxes(tab) == "Fay Gus Ivy Ben"
   expect tab.texts(css(".winner .name")) == ["Pip"] and tab.stored(:local, "tables") == saved

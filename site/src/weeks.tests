@@ -1,5 +1,5 @@
 import test_tabs { css, open_tab }
-import ./playing { fill, read_row, solve_monday, solve_tuesday, solve_wednesday, tap }
+import ./playing { fill, read_advice, read_row, solve_monday, solve_tuesday, solve_wednesday, tap }
 import ./rules/hints { next_hint }
 import ./rules/levels { Level }
 import ./rules/row { Row }
@@ -69,7 +69,7 @@ test "the hint that solves the week gives its reason" {
   fill(tab, "Wednesday", "Ben 1st, Ivy 2nd, Fay 4th, Beats 8")
   tab.click("Hint")
   expect tab.is_visible("Caught out!")
-  expect tab.texts(css(".advice")) == ["To send Gus out 3rd, 8 beats have to start on Pip."]
+  expect read_advice(tab) == ["To send Gus out 3rd, 8 beats have to start on Pip."]
 }
 
 test "the page gives the reason for every hint, from a blank week to a solved one" {
@@ -82,7 +82,7 @@ test "the page gives the reason for every hint, from a blank week to a solved on
     var row = Row(day)
     while next_hint(day, row) is some(hint) {
       tab.click("Hint")
-      expect tab.texts(css(".advice")) == [explain(hint, puzzle, today)]
+      expect read_advice(tab) == [explain(hint, puzzle, today)]
       hint.apply(edit row)
     }
   }
