@@ -7,6 +7,7 @@ import ../rules/samples { filled_row, sample_day, sample_puzzle, week_on_show }
 import ../rules/saved_row { SavedRow }
 import ../rules/setter { set_puzzle }
 import ../rules/verdict { judge }
+import ./guesses { as_guess, as_remark }
 import ./quotes { cite, quote }
 import ./reader { Guess, all_guesses, count_out, places }
 
@@ -172,8 +173,7 @@ test "a player who checks each hint's sentence finds it true" {
   for week in 1..=52 {
     puzzle = week_on_show(level, week, is_less)
     ring = puzzle.ring.map(child => "{child.label}")
-    answers =
-      puzzle.days.map(day => count_out(ring, puzzle.name(day.answer.start), day.answer.beats))
+    answers = puzzle.days.map(day => as_guess(puzzle, day.answer))
     for today, day in puzzle.days {
       var left = all_guesses(ring)
       for hint in follow_hints(puzzle, today, Row(day)) {
@@ -200,12 +200,7 @@ fn rough_book_step(puzzle: Puzzle, today: Size, row: Row, answers: [Guess]) -> L
       continue
     }
 
-    remark = if puzzle.ring.has(said.teller) {
-      "{said.teller.label}: {said.text}"
-    } else {
-      said.text
-    }
-
+    remark = as_remark(said, puzzle)
     ruled_out =
       starts.filter(name => not count_out(ring, name, 3).true_remarks(answers[..today]).has(remark))
     if not ruled_out.is_empty() { return ruled_out }
@@ -234,7 +229,7 @@ test "whatever is crossed off, the rough book's hints come just when they're due
   set_time_limit(120s)
   puzzle = week_on_show(level, week, is_less)
   ring = puzzle.ring.map(child => "{child.label}")
-  answers = puzzle.days.map(day => count_out(ring, puzzle.name(day.answer.start), day.answer.beats))
+  answers = puzzle.days.map(day => as_guess(puzzle, day.answer))
   for today, day in puzzle.days {
     var row = Row(day)
     for (seat, beats) in squares { row.cross_off(:square(Int(seat) % ring.size, beats)) }

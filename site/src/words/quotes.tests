@@ -1,9 +1,10 @@
-import ../rules/game { Game, all_games }
+import ../rules/game { all_games }
 import ../rules/gossip { Scrap }
 import ../rules/levels { Level }
 import ../rules/samples { sample_puzzle, week_on_show }
 import ../rules/setter { set_puzzle }
-import ./reader { Guess, all_guesses, count_out }
+import ./guesses { as_guess, as_remark }
+import ./reader { all_guesses }
 
 // Monday's 3 beats sent out Cal, Ada, Eli and Ben. Tuesday's 6 start on Ada, and send out Ada, Cal,
 // Ben and Eli. A false scrap would be dropped, so each sentence below has to be true of that.
@@ -58,10 +59,6 @@ expect length_line(:odd, "Monday").1 == "That rhyme had an odd number of beats. 
 expect length_line(:shorter_than_yesterday, "Monday").1
   == "Pip picked a shorter rhyme than Monday’s."
 
-fn as_guess(puzzle: Puzzle, game: Game) -> Guess {
-  count_out(puzzle.ring.map(child => "{child.label}"), puzzle.name(game.start), game.beats)
-}
-
 // The claims take `Scrap.is_true` on trust, and a player only has the sentence.
 test "a sentence is true of just the games that its scrap is" {
   set_time_limit(120s)
@@ -97,10 +94,6 @@ test "a day leans on the one before just when a sentence names it" {
 
 fn all_quotes(puzzle: Puzzle, today: Size) -> List<Quote> {
   List.filled_by(puzzle.days[today].gossip.size, index => quote(puzzle, today, index))
-}
-
-fn as_remark(said: Quote, puzzle: Puzzle) -> Text {
-  if puzzle.ring.has(said.teller) { "{said.teller.label}: {said.text}" } else { said.text }
 }
 
 test "less gossip is what a player would keep, with the same words, tellers and order" {
