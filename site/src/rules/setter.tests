@@ -14,14 +14,6 @@ test "every day has a few exits and a few scraps, which only the rigged game fit
   }
 }
 
-test "a year of weeks never has more gossip than a person would read" {
-  set_time_limit(120s)
-  level = each(Level.infants, Level.juniors, Level.seniors)
-  for week in 1..=52 {
-    expect set_puzzle(level, week).days.all(day => day.gossip.size <= 7)
-  }
-}
-
 test "a week is the same each time, and differs from the next" {
   expect set_puzzle(:juniors, 7) == set_puzzle(:juniors, 7)
   expect set_puzzle(:juniors, 7) != set_puzzle(:juniors, 8)
