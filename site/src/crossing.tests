@@ -3,6 +3,14 @@ import ./playing { cross_off, fill, games_left, read_row, seniors_7, solve_week,
 
 with test_tabs
 
+test "lengths are crossed off for one day at a time" {
+  tab = open_tab("/")
+  for beats in [3, 5, 7, 5] { tab.click("Cross off {beats}") }
+  expect tab.texts(css(".length[aria-pressed=true]")) == ["3", "7"]
+  tab.click("Tuesday")
+  expect tab.count(css(".length[aria-pressed=true]")) == 0
+}
+
 test "lengths, starts and squares are crossed off apart, and are kept with their row" {
   set_time_limit(120s)
   tab = open_tab(seniors_7)

@@ -1,5 +1,7 @@
 import test_tabs { BrowserTab, css, open_tab, role }
 import ./playing { fill, read_caption, read_row, seniors_7, solve_by_hints, solve_monday, tap }
+import ./rules/setter { set_puzzle }
+import ./words/names { weekday }
 import ./words/reader
 
 with test_tabs
@@ -79,6 +81,18 @@ test "tapping the children in order fills in the row" {
   expect tab.texts(css(".turn b")) == ["Fay", "Ben", "Gus", "Ivy"]
   expect tab.texts(css(".winner .name")) == ["Pip"]
   expect read_caption(tab).contains("who did it start on?")
+}
+
+test "a whole week of the hardest level can be played on the ring" {
+  set_time_limit(120s)
+  puzzle = set_puzzle(:seniors, 3)
+  tab = open_tab("/?level=seniors&week=3")
+  for i, day in puzzle.days {
+    fill(tab, weekday(i), "Start {puzzle.name(day.answer.start)}, Beats {day.answer.beats}")
+    for seat in day.answer.order[..7] { tap(tab, puzzle.name(seat)) }
+  }
+
+  expect tab.is_visible("Caught out!")
 }
 
 test "a second tap, or a tap against a printed exit, writes nothing" {

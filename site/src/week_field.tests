@@ -1,3 +1,4 @@
+// Typing a week's number, alone and among the other ways to open a week.
 import random
 import test_tabs { BrowserTab, css, open_tab, role }
 import ./playing { fill, read_row, solve_monday }

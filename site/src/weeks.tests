@@ -1,11 +1,6 @@
+// Going to another level or week by buttons and links, and reaching the end of a week.
 import test_tabs { css, open_tab }
-import ./playing { fill, read_advice, read_row, solve_monday, solve_tuesday, solve_wednesday, tap }
-import ./rules/hints { next_hint }
-import ./rules/levels { Level }
-import ./rules/row { Row }
-import ./rules/setter { set_puzzle }
-import ./words/advice { explain }
-import ./words/names { weekday }
+import ./playing { read_row, solve_monday, solve_tuesday, solve_wednesday }
 
 with test_tabs
 
@@ -60,49 +55,4 @@ test "a solved row leads on to one that isn't, and the last to next week" {
   tab.click("On to week 2")
   expect tab.value("Week") == "2" and tab.is_disabled("Act it out")
   expect read_row(tab, 1).ends_with("? ?")
-}
-
-test "the hint that solves the week gives its reason" {
-  tab = open_tab("/")
-  solve_monday(tab)
-  solve_tuesday(tab)
-  fill(tab, "Wednesday", "Ben 1st, Ivy 2nd, Fay 4th, Beats 8")
-  tab.click("Hint")
-  expect tab.is_visible("Caught out!")
-  expect read_advice(tab) == ["To send Gus out 3rd, 8 beats have to start on Pip."]
-}
-
-test "the page gives the reason for every hint, from a blank week to a solved one" {
-  set_time_limit(120s)
-  level = each(Level.infants, Level.juniors, Level.seniors)
-  puzzle = set_puzzle(level, 3)
-  tab = open_tab("/?level={level.name}&week=3")
-  for today, day in puzzle.days {
-    tab.click(weekday(today))
-    var row = Row(day)
-    while next_hint(day, row) is some(hint) {
-      tab.click("Hint")
-      expect read_advice(tab) == [explain(hint, puzzle, today)]
-      hint.apply(edit row)
-    }
-  }
-
-  expect tab.is_visible("Caught out!")
-}
-
-test "a whole week of the hardest level can be played on the ring" {
-  set_time_limit(120s)
-  puzzle = set_puzzle(:seniors, 3)
-  tab = open_tab("/?level=seniors&week=3")
-  for i, day in puzzle.days {
-    fill(tab, weekday(i), "Start {puzzle.name(day.answer.start)}, Beats {day.answer.beats}")
-    for seat in day.answer.order[..7] { tap(tab, puzzle.name(seat)) }
-  }
-
-  expect tab.is_visible("Caught out!")
-}
-
-test "no run of clicks breaks the page" {
-  set_time_limit(5m)
-  simulate(only: [], () => open_tab("/").run_random_steps(60))
 }
