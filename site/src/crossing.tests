@@ -80,6 +80,16 @@ test "each square looks and says how it's out, down to the last game" {
   expect games_left(tab) == "No games left" and tab.count(css(".square.out")) == 50
 }
 
+test "what a square does stays as it was picked, until another week is opened" {
+  tab = open_tab("/")
+  tab.click("Try a game")
+  solve_week(tab)
+  tab.click(each("Undo", "Rub out this row"))
+  expect tab.attribute("Try a game", "aria-pressed") == "true"
+  tab.click("Next week")
+  expect tab.attribute("Cross off", "aria-pressed") == "true"
+}
+
 test "two tabs share one rough book" {
   (one, other) = (open_tab("/"), open_tab("/"))
   cross_off(one, "Gus")

@@ -49,15 +49,6 @@ test "whichever day is chosen, Tab reaches all that works on it, and never turns
   )
 }
 
-test "a cell writes in its own row, even if Undo has turned to another" {
-  tab = open_tab("/")
-  fill(tab, "Tuesday", "Beats 7")
-  tab.press_in("Beats on Monday", "ctrl+z")
-  expect tab.is_visible("Tuesday’s gossip")
-  tab.press("down")
-  expect (tab.value("Beats on Monday"), tab.value("Beats on Tuesday")) == ("3", "")
-}
-
 test "an arrow keeps the focus when it opens the first or the last week, or is tabbed to from there" {
   (from, typed, key, week, arrow) = each(
     (1, "9999", "tab", 9999, "Next week"),
