@@ -1,4 +1,4 @@
-// What Hint does and says. That its words move nothing is in steady.tests.
+// What Hint does and says. That its words move nothing is in layout.tests.
 import test_tabs { css, open_tab }
 import ./playing {
   cross_off, fill, games_left, read_advice, read_row, seniors_7, solve_monday, solve_tuesday,

@@ -99,6 +99,8 @@ pub fn try_game(tab: BrowserTab, game: Str) {
   tab.click(square(game))
 }
 
+pub fn is_trying(tab: BrowserTab) -> Bool { tab.is_visible("Put it away") }
+
 // Reads the boxes above the ring.
 pub fn read_boxes(tab: BrowserTab) -> Text { tab.texts(css(".turn b")).join(" ") }
 

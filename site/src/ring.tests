@@ -1,3 +1,4 @@
+// The children, the chalk and the caption, and what a tap does.
 import test_tabs { BrowserTab, css, open_tab, role }
 import ./playing { fill, read_caption, read_row, seniors_7, solve_by_hints, solve_monday, tap }
 import ./rules/setter { set_puzzle }

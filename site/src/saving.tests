@@ -1,6 +1,7 @@
+// What's kept after a reload and shared between tabs, and saves that are old or damaged.
 import json
 import test_tabs { BrowserTab, css, open_blank_tab, open_tab, role }
-import ./playing { fill, read_row, seniors_7, solve_monday }
+import ./playing { cross_off, fill, games_left, read_row, seniors_7, solve_monday, square }
 
 with test_tabs
 
@@ -35,6 +36,14 @@ test "two tabs share one table" {
   fill(other, "Monday", "Start Gus")
   expect read_row(one, 1) == "? 1st ? Won ? Gus 6"
   expect read_row(other, 1) == read_row(one, 1)
+}
+
+test "two tabs share one rough book" {
+  (one, other) = (open_tab("/"), open_tab("/"))
+  cross_off(one, "Gus")
+  other.click(square("5 beats from Ben"))
+  cross_off(one, "12")
+  expect games_left(one) == "35 games left" and games_left(other) == "35 games left"
 }
 
 test "the puzzle can be played when storage is damaged or full" {
@@ -134,6 +143,15 @@ test "work that an earlier version saved opens in the same puzzle" {
   expect read_row(later, 2) == "? 1st ? ? 3rd ? ? Won ? ?"
   expect later.count(css(".day .right")) == 1
   expect later.texts(css(".length[aria-pressed=true]")) == ["8", "12"]
+}
+
+test "crosses that were saved before there was a rough book open in it" {
+  tab = open_blank_tab()
+  tab.store(:local, "tables", `{"seniors 7":[{"beats":6,"crossed_off":[8,12]}]}`)
+  tab.visit(seniors_7)
+  expect tab.count(css(".loss")) == 0 and tab.value("Beats on Monday") == "6"
+  expect tab.texts(css(".length[aria-pressed=true]")) == ["8", "12"]
+  expect games_left(tab) == "64 games left"
 }
 
 test "a week with every cross that it can have opens, and is saved as it was" {

@@ -1,3 +1,4 @@
+// The hand acting out a row.
 import test_tabs { BrowserTab, css, open_tab, wait }
 import ./playing { fill, read_caption, read_pointed_at, read_row, solve_monday, tap, watch_hand }
 

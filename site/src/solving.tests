@@ -1,4 +1,4 @@
-// These play from what's on the screen, and never look up an answer.
+// A player who goes by what's on the screen, and never looks up an answer.
 import test_tabs { BrowserTab, css, open_tab }
 import ./playing { fill, read_pointed_at, read_row, watch_hand }
 import ./words/reader { Guess, all_guesses, chant, days, places }

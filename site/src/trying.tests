@@ -1,15 +1,14 @@
-import test_tabs { BrowserTab, css, open_tab, role, wait }
+// Trying a game: where it stops, what ends it, and writing it in.
+import test_tabs { css, open_tab, role, wait }
 import ./playing {
-  cross_off, fill, games_left, read_boxes, read_caption, read_pointed_at, read_row, seniors_7,
-  solve_monday, solve_tuesday, square, try_game, watch_hand,
+  cross_off, fill, games_left, is_trying, read_boxes, read_caption, read_pointed_at, read_row,
+  seniors_7, solve_monday, square, try_game, watch_hand,
 }
 import ./words/reader { chant }
 
 with test_tabs
 
 const fits = "That fits the table. Does it fit the gossip?"
-
-fn is_trying(tab: BrowserTab) -> Bool { tab.is_visible("Put it away") }
 
 test "a try stops at the first exit that can't agree with the table, and is crossed off" {
   set_time_limit(120s)
@@ -158,32 +157,6 @@ test "a try takes over from a solved row's show, and leaves the row solved" {
   expect read_caption(tab) == "Monday is solved! It was rigged with 4 beats from Pip."
 }
 
-test "keys can cross off and try, and the focus comes back to the square" {
-  tab = open_tab("/")
-  tab.press_in(square("3 beats from Ben"), "x")
-  expect tab.is_focused("3 beats from Ben, crossed off")
-  tab.press("right")
-  tab.press("t")
-  wait(1m)
-  expect tab.is_focused("4 beats from Ben, crossed off")
-  tab.press("down")
-  tab.press("t")
-  tab.press_in("Skip", "enter")
-  expect tab.is_focused("Put it away")
-  tab.press("enter")
-  expect tab.is_focused("4 beats from Fay, crossed off")
-}
-
-test "the focus stays by the ring if a try's button goes by itself" {
-  tab = open_tab("/")
-  try_game(tab, "3 beats from Ben")
-  tab.focus("Skip")
-  wait(1m)
-  expect tab.is_focused(css(".buttons"))
-  tab.press_in("Put it away", "ctrl+z")
-  expect tab.is_focused(css(".buttons")) and not is_trying(tab)
-}
-
 test "a game that fits the table is written in as one step, and marked without a second show" {
   set_time_limit(120s)
   tab = open_tab("/?level=seniors&week=1")
@@ -214,17 +187,4 @@ test "a solved row isn't offered a game to write in" {
   try_game(tab, each("4 beats from Pip", "5 beats from Gus"))
   wait(1m)
   expect read_caption(tab) == fits and not tab.is_visible("Write it in")
-}
-
-test "writing in the week's last game keeps the focus, and the work" {
-  tab = open_tab("/")
-  solve_monday(tab)
-  solve_tuesday(tab)
-  tab.click("Wednesday")
-  tab.press_in(square("8 beats from Pip"), "t")
-  wait(1m)
-  tab.press_in("Write it in", "enter")
-  expect tab.is_visible("Caught out!") and tab.is_focused("Act it out")
-  tab.reload()
-  expect tab.is_visible("Caught out!")
 }

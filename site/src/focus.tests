@@ -1,10 +1,14 @@
-// These move the focus as a person does, through each control on the way.
+// Where keys take the focus. How it looks is checked by the scripts in test/.
 import test_tabs { BrowserTab, css, open_tab, role, wait }
-import ./playing { fill, read_row, seniors_7, solve_monday, solve_tuesday, solve_wednesday }
+import ./playing {
+  fill, is_trying, read_row, seniors_7, solve_monday, solve_tuesday, solve_wednesday, solve_week,
+  square, try_game,
+}
 import ./words/reader { days }
 
 with test_tabs
 
+// Moves the focus as a person does, through each control on the way.
 fn walk_to(tab: BrowserTab, target: Str, key: Str = "tab") {
   for _ in 0..100 {
     if tab.is_focused(target) { return }
@@ -125,4 +129,80 @@ test "a button that has done all that it can keeps the focus, does no more, and 
   expect tab.is_focused(name) and tab.screen() == before
   for key in ["tab", "shift+tab"] { tab.press(key) }
   expect not tab.is_focused(name)
+}
+
+test "the squares are one Tab stop, with arrows between them that stop at the edges" {
+  tab = open_tab("/")
+  tab.press_in("Cross off Ben", "tab")
+  for (key, game) in [
+    ("left", "3 beats from Ben"),
+    ("up", "3 beats from Ben"),
+    ("right", "4 beats from Ben"),
+    ("down", "4 beats from Fay"),
+    ("ctrl+end", "12 beats from Ivy"),
+    ("right", "12 beats from Ivy"),
+    ("down", "12 beats from Ivy"),
+    ("left", "11 beats from Ivy"),
+  ] {
+    tab.press(key)
+    expect tab.is_focused(square(game)) and tab.count(css(".square[tabindex='0']")) == 1
+  }
+
+  tab.press(each("enter", "space"))
+  expect tab.is_focused("11 beats from Ivy, crossed off")
+  tab.press("tab")
+  expect tab.is_focused("Hint")
+  tab.press("shift+tab")
+  expect tab.is_focused(square("11 beats from Ivy"))
+}
+
+test "a square keeps the focus as Undo turns the day, and a solved week's board takes it" {
+  tab = open_tab("/")
+  solve_week(tab)
+  expect tab.count(css(".rough-book")) == 0
+  tab.click("Undo")
+  tab.click("Monday")
+  tab.press_in(square("5 beats from Gus"), "ctrl+z")
+  expect tab.is_visible("Wednesday’s gossip") and tab.is_focused(square("5 beats from Gus"))
+  for _ in 0..2 { tab.press("ctrl+shift+z") }
+  expect tab.count(css(".rough-book")) == 0 and tab.is_focused(css(".gossip"))
+}
+
+test "keys can cross off and try, and the focus comes back to the square" {
+  tab = open_tab("/")
+  tab.press_in(square("3 beats from Ben"), "x")
+  expect tab.is_focused("3 beats from Ben, crossed off")
+  tab.press("right")
+  tab.press("t")
+  wait(1m)
+  expect tab.is_focused("4 beats from Ben, crossed off")
+  tab.press("down")
+  tab.press("t")
+  tab.press_in("Skip", "enter")
+  expect tab.is_focused("Put it away")
+  tab.press("enter")
+  expect tab.is_focused("4 beats from Fay, crossed off")
+}
+
+test "the focus stays by the ring if a try's button goes by itself" {
+  tab = open_tab("/")
+  try_game(tab, "3 beats from Ben")
+  tab.focus("Skip")
+  wait(1m)
+  expect tab.is_focused(css(".buttons"))
+  tab.press_in("Put it away", "ctrl+z")
+  expect tab.is_focused(css(".buttons")) and not is_trying(tab)
+}
+
+test "writing in the week's last game keeps the focus, and the work" {
+  tab = open_tab("/")
+  solve_monday(tab)
+  solve_tuesday(tab)
+  tab.click("Wednesday")
+  tab.press_in(square("8 beats from Pip"), "t")
+  wait(1m)
+  tab.press_in("Write it in", "enter")
+  expect tab.is_visible("Caught out!") and tab.is_focused("Act it out")
+  tab.reload()
+  expect tab.is_visible("Caught out!")
 }

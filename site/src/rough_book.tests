@@ -1,5 +1,6 @@
-import test_tabs { css, open_blank_tab, open_tab, role, wait }
-import ./playing { cross_off, fill, games_left, read_row, seniors_7, solve_week, square, try_game }
+// Crossing off lengths, starts and squares.
+import test_tabs { css, open_tab, role }
+import ./playing { cross_off, fill, games_left, read_row, seniors_7, solve_week, square }
 
 with test_tabs
 
@@ -88,71 +89,4 @@ test "what a square does stays as it was picked, until another week is opened" {
   expect tab.attribute("Try a game", "aria-pressed") == "true"
   tab.click("Next week")
   expect tab.attribute("Cross off", "aria-pressed") == "true"
-}
-
-test "two tabs share one rough book" {
-  (one, other) = (open_tab("/"), open_tab("/"))
-  cross_off(one, "Gus")
-  other.click(square("5 beats from Ben"))
-  cross_off(one, "12")
-  expect games_left(one) == "35 games left" and games_left(other) == "35 games left"
-}
-
-test "crosses that were saved before there was a rough book open in it" {
-  tab = open_blank_tab()
-  tab.store(:local, "tables", `{"seniors 7":[{"beats":6,"crossed_off":[8,12]}]}`)
-  tab.visit(seniors_7)
-  expect tab.count(css(".loss")) == 0 and tab.value("Beats on Monday") == "6"
-  expect tab.texts(css(".length[aria-pressed=true]")) == ["8", "12"]
-  expect games_left(tab) == "64 games left"
-}
-
-test "the squares are one Tab stop, with arrows between them that stop at the edges" {
-  tab = open_tab("/")
-  tab.press_in("Cross off Ben", "tab")
-  for (key, game) in [
-    ("left", "3 beats from Ben"),
-    ("up", "3 beats from Ben"),
-    ("right", "4 beats from Ben"),
-    ("down", "4 beats from Fay"),
-    ("ctrl+end", "12 beats from Ivy"),
-    ("right", "12 beats from Ivy"),
-    ("down", "12 beats from Ivy"),
-    ("left", "11 beats from Ivy"),
-  ] {
-    tab.press(key)
-    expect tab.is_focused(square(game)) and tab.count(css(".square[tabindex='0']")) == 1
-  }
-
-  tab.press(each("enter", "space"))
-  expect tab.is_focused("11 beats from Ivy, crossed off")
-  tab.press("tab")
-  expect tab.is_focused("Hint")
-  tab.press("shift+tab")
-  expect tab.is_focused(square("11 beats from Ivy"))
-}
-
-test "a square keeps the focus as Undo turns the day, and a solved week's board takes it" {
-  tab = open_tab("/")
-  solve_week(tab)
-  expect tab.count(css(".rough-book")) == 0
-  tab.click("Undo")
-  tab.click("Monday")
-  tab.press_in(square("5 beats from Gus"), "ctrl+z")
-  expect tab.is_visible("Wednesday’s gossip") and tab.is_focused(square("5 beats from Gus"))
-  for _ in 0..2 { tab.press("ctrl+shift+z") }
-  expect tab.count(css(".rough-book")) == 0 and tab.is_focused(css(".gossip"))
-}
-
-test "at 1280 by 800, the scraps, the grid, Hint and the ring are in sight together" {
-  tab = open_tab(seniors_7)
-  tab.resize(1280, 800)
-  if each(false, true) { tab.click("Less gossip") }
-  tab.click("Hint")
-  if each(false, true) { try_game(tab, "8 beats from Joe") }
-  wait(1s)
-  for part in [".scraps", ".rough-book", ".hint button", ".playground"] {
-    box = tab.bounding_box(css(part))
-    expect box.y >= 0.0 and box.y + box.height <= 801.0
-  }
 }
