@@ -1,8 +1,8 @@
 // What Hint does and says. That its words move nothing is in layout.tests.
-import test_tabs { css, open_tab }
+import test_tabs { css, open_tab, wait }
 import ./playing {
   cross_off, fill, games_left, read_advice, read_row, seniors_7, solve_monday, solve_tuesday,
-  square,
+  square, try_game,
 }
 import ./rules/hints { next_hint }
 import ./rules/levels { Level }
@@ -61,6 +61,35 @@ test "hints take back crosses on the answer's start and square, one each" {
   ]
 }
 
+test "hints take back a wrong length and then a wrong start, each as one step to undo" {
+  tab = open_tab("/")
+  fill(tab, "Monday", "Start Gus, Beats 5")
+  cross_off(tab, "3")
+  for advice in [
+    "It wasn’t 5 beats, so that’s crossed off.",
+    "It didn’t start on Gus, so that’s rubbed out.",
+  ] {
+    tab.click("Hint")
+    expect read_advice(tab) == [advice] and games_left(tab) == "40 games left"
+  }
+
+  for _ in 0..2 { tab.click("Undo") }
+  expect read_row(tab, 1) == "? 1st ? Won ? Gus 5" and games_left(tab) == "45 games left"
+}
+
+test "a hint's words outlast a Redo that isn't there, but go for good at Undo" {
+  tab = open_tab("/")
+  tab.click("Hint")
+  advice = read_advice(tab)
+  expect advice.size == 1 and games_left(tab) == "25 games left"
+  tab.press("ctrl+shift+z")
+  expect read_advice(tab) == advice
+  tab.click("Undo")
+  expect games_left(tab) == "50 games left" and read_advice(tab) == [] and tab.is_disabled("Undo")
+  tab.click("Redo")
+  expect games_left(tab) == "25 games left" and read_advice(tab) == []
+}
+
 test "a hint doesn't lean on a day that hasn't been solved" {
   tab = open_tab("/")
   tab.click("Tuesday")
@@ -75,6 +104,18 @@ test "a hint doesn't lean on a day that's filled in wrongly" {
   tab.click("Tuesday")
   tab.click("Hint")
   expect read_advice(tab) == ["This gossip mentions Monday, so solve that row first."]
+}
+
+test "a hint that has to wait is no step to undo, and leaves a try on show" {
+  tab = open_tab("/")
+  tab.click("Tuesday")
+  try_game(tab, "3 beats from Ben")
+  wait(1m)
+  tab.click("Hint")
+  waiting = "This gossip mentions Monday, so solve that row first."
+  expect read_advice(tab) == [waiting] and tab.is_visible("Write it in") and tab.is_disabled("Undo")
+  tab.press("ctrl+z")
+  expect read_advice(tab) == [waiting] and tab.is_visible("Write it in")
 }
 
 test "a hint about the start shows the first count" {

@@ -296,3 +296,18 @@ test "after keys in a cell, a pick with the pointer, or Act it out, still goes t
   ring = tab.bounding_box(css(".ring"))
   expect ring.y >= 0.0 and ring.y + ring.height <= 700.0
 }
+
+test "after keys have solved a row without scrolling, a try still goes to the ring" {
+  set_time_limit(120s)
+  tab = open_tab("/")
+  tab.resize(800, 700)
+  fill(tab, "Monday", "Ben 2nd, Gus 3rd, Ivy 4th, Start Pip")
+  for _ in 0..2 { tab.press_in("Beats on Monday", "down") }
+  expect scrolled(tab) == 0.0 and tab.count(css(".day .right")) == 1
+  expect tab.count(css(".pointed_at")) == 1
+  wait(1m)
+  tab.press_in(square("5 beats from Gus"), "t")
+  expect scrolled(tab) > 0.0
+  ring = tab.bounding_box(css(".ring"))
+  expect ring.y >= 0.0 and ring.y + ring.height <= 700.0
+}

@@ -17,6 +17,17 @@ test "Undo brings back a child who was pushed out of a position, and turns to th
   expect read_row(tab, 1) == "? 1st ? Won ? ? ?"
 }
 
+test "a Redo that solves another day's row goes to it, and starts no show" {
+  tab = open_tab("/")
+  solve_monday(tab)
+  for button in ["Skip", "Undo"] { tab.click(button) }
+  expect read_row(tab, 1) == "2nd 1st 3rd Won 4th Pip ?"
+  for button in ["Tuesday", "Redo"] { tab.click(button) }
+  expect tab.is_visible("Monday’s gossip") and tab.count(css(".day .right")) == 1
+  expect tab.texts(css(".winner .name")) == ["Pip"] and tab.count(css(".winner .crown")) == 1
+  expect tab.count(css(".hand")) == 0 and tab.is_visible("Act it out")
+}
+
 test "rubbing out a row leaves the others, and can be undone" {
   tab = open_tab("/")
   fill(tab, "Tuesday", "Beats 7")

@@ -1,6 +1,7 @@
 // Going to another level or week by buttons and links, and reaching the end of a week.
-import test_tabs { css, open_tab }
-import ./playing { read_row, solve_monday, solve_tuesday, solve_wednesday }
+import test_tabs { css, open_tab, wait }
+import ./playing { read_row, solve_by_hints, solve_monday, solve_tuesday, solve_wednesday }
+import ./words/reader { days }
 
 with test_tabs
 
@@ -55,4 +56,18 @@ test "a solved row leads on to one that isn't, and the last to next week" {
   tab.click("On to week 2")
   expect tab.value("Week") == "2" and tab.is_disabled("Act it out")
   expect read_row(tab, 1).ends_with("? ?")
+}
+
+test "the last week can be solved by hints, and leads on to no other" {
+  set_time_limit(120s)
+  tab = open_tab("/?level=infants&week=9999")
+  for i, beats in [3, 7, 6] {
+    tab.click(days[i])
+    solve_by_hints(tab)
+    expect read_row(tab, i + 1).ends_with(" Gus {beats}")
+  }
+
+  wait(1m)
+  expect tab.is_visible("Caught out!") and tab.count(css(".buttons button")) == 2
+  expect tab.is_visible("Sound") and tab.is_visible("Act it out")
 }
