@@ -10,7 +10,7 @@ const changes = {
   "a try ends out of sight": [trying, player => player.run(() => scrollTo(0, 0)).then(() => player.waitForShow())],
   "Undo ends a try on a solved row": [[...monday, ...trying], undo],
   "Undo ends a try that fits": [["Cross off 3", ...trying, "Skip"], undo],
-  "Undo turns the day": [["Cross off 3", "Wednesday"], undo],
+  "Undo opens another day": [["Cross off 3", "Wednesday"], undo],
   "Undo spoils the week": [week, undo],
   "Redo solves the week": [[...week, "Undo"], player => player.press("Control+Shift+z")],
   "the window widens": [[], player => player.resize(1280, 600).then(() => player.settle())],

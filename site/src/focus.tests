@@ -28,7 +28,7 @@ test "going back from Tuesday's cell to the eraser rubs out Tuesday" {
   expect read_row(tab, 2) == "2nd ? 1st Won ? ? ?"
 }
 
-test "whichever day is chosen, Tab reaches all that works on it, and never turns to another" {
+test "whichever day is chosen, Tab reaches all that works on it, and never opens another" {
   set_time_limit(120s)
   day = days[each(0..5)]
   tab = open_tab(seniors_7)
@@ -156,7 +156,7 @@ test "the squares are one Tab stop, with arrows between them that stop at the ed
   expect tab.is_focused(square("11 beats from Ivy"))
 }
 
-test "a square keeps the focus as Undo turns the day, and a solved week's board takes it" {
+test "a square keeps the focus as Undo opens another day, and a solved week's board takes it" {
   tab = open_tab("/")
   solve_week(tab)
   expect tab.count(css(".rough-book")) == 0

@@ -25,7 +25,7 @@ test "typing 12 leaves 10 crossed off" {
   expect tab.texts(css(".length[aria-pressed=true]")) == ["10"]
 }
 
-test "a cell writes in its own row, even if Undo has turned to another" {
+test "a cell writes in its own row, even if Undo has opened another day" {
   tab = open_tab("/")
   fill(tab, "Tuesday", "Beats 7")
   tab.press_in("Beats on Monday", "ctrl+z")

@@ -12,7 +12,7 @@ fn read_gossip(tab: BrowserTab) -> List<Text> {
   })
 }
 
-// Turns to the next day, and returns the only game that fits it. Pip's crown isn't used as a clue.
+// Opens the next day, and returns the only game that fits it. Pip's crown isn't used as a clue.
 fn deduce(tab: BrowserTab, earlier: [Guess]) -> Guess {
   tab.click(days[earlier.size])
   ring = tab.texts(css(".player .name"))

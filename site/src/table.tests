@@ -12,7 +12,7 @@ test "the table opens with a few exits, and with Pip winning every game" {
   expect read_row(tab, 3) == "? ? 3rd Won ? ? ?"
 }
 
-test "going to a cell turns to its day, before anything is picked" {
+test "going to a cell opens its day, before anything is picked" {
   tab = open_tab("/")
   tab.click("Start on Tuesday")
   expect tab.is_visible("Tuesday’s gossip")

@@ -4,7 +4,7 @@ import ./playing { fill, read_row, solve_monday }
 
 with test_tabs
 
-test "Undo brings back a child who was pushed out of a position, and turns to their row" {
+test "Undo brings back a child who was pushed out of a position, and opens their day" {
   tab = open_tab("/")
   fill(tab, "Monday", "Ben 2nd, Gus 2nd")
   tab.click("Tuesday")

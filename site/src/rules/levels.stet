@@ -1,9 +1,9 @@
 import unicode
 import ./counting { RingSize }
 
-// `trials` is how many games may still be possible once the plain gossip about a day's length and
+// `suspects` is how many games may still be possible once the plain gossip about a day's length and
 // start has been read. Those have to be counted through, so more of them is harder.
-pub table Level | label: Str | children: RingSize | trials: Int {
+pub table Level | label: Str | children: RingSize | suspects: Int {
   infants       | "Infants"  | 5                  | 1
   juniors       | "Juniors"  | 6                  | 3
   seniors       | "Seniors"  | 8                  | 5

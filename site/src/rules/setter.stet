@@ -16,8 +16,13 @@ pub fn set_puzzle(level: Level, week: Int) -> Puzzle {
   var puzzle = Puzzle(gather_ring(level.children, edit rng))
   footholds = level.footholds()
   for i, beats in rng.sample(all_lengths, footholds.size) {
-    (shown, gossip) =
-      choose_clues(puzzle.rigged(beats), puzzle.latest_game(), footholds[i], level.trials, edit rng)
+    (shown, gossip) = choose_clues(
+      puzzle.rigged(beats),
+      puzzle.latest_game(),
+      footholds[i],
+      level.suspects,
+      edit rng,
+    )
     puzzle.add_day(beats, shown, gossip)
   }
 
@@ -38,7 +43,7 @@ fn choose_clues(
   answer: Game,
   yesterday: Game?,
   foothold: Foothold,
-  trials: Int,
+  goal: Int,
   edit rng: Rng,
 ) -> (List<Turn>, List<Scrap>) {
   claim is_foothold(result.0, answer.children)
@@ -47,7 +52,7 @@ fn choose_clues(
   suspects = all_games(answer.children).filter(game => has_exits(game, answer, shown))
   var mill = Mill { answer, yesterday, suspects }
   is_later = foothold == :later
-  mill.narrow(plain_kinds(answer.children), if is_later { trials + 2 } else { trials }, edit rng)
+  mill.narrow(plain_kinds(answer.children), if is_later { goal + 2 } else { goal }, edit rng)
   if is_later {
     shown.push(rng.between(1, answer.children / 2))
     mill.suspects.retain(game => has_exits(game, answer, shown))

@@ -1,4 +1,5 @@
-// A game that the player tries out against the table, without writing it down.
+// A game that the player tries out against the table, without writing it down. The page calls
+// it a try, which is a reserved word in Stet.
 import ./counting { Beats, Seat, Turn }
 import ./crosses { Cross }
 import ./day { Day }

@@ -35,11 +35,11 @@ var turn: Turn = 0
 // switched.
 pub var advice: Text? = none
 
-// A pick in one of these cells can rub out another child's exit, or a cross.
-type Cell = exit(Seat) | start | beats
+// What a cell writes in its row. A pick of one can rub out another child's exit, or a cross.
+type Entry = exit(Seat) | start | beats
 
 // A run of picks in one cell, with the rows and the ring's turn as they were before it began.
-data Run { cell: Cell, rows: List<Row>, turn: Turn }
+data Run { entry: Entry, rows: List<Row>, turn: Turn }
 
 // The run that's going on. It only joins the history when it's over, since it may come to nothing.
 var picking: Run? = none
@@ -82,7 +82,7 @@ task open_first_puzzle { resume() }
 task follow_address {
   restart on address.chosen()
 
-  if address.chosen() is some(chosen) { open(chosen) }
+  if address.chosen() is some(chosen) { open_week(chosen) }
 }
 
 task follow_other_tabs {
@@ -111,7 +111,7 @@ task cross_off_failed_try {
   }
 }
 
-pub fn open(chosen: Choice) {
+pub fn open_week(chosen: Choice) {
   if chosen == @choice { return }
   @choice = chosen
   @whole_puzzle = set_puzzle(chosen.level, chosen.week)
@@ -132,7 +132,7 @@ fn resume() {
   look_afresh()
 }
 
-pub fn turn_to(index: Size) {
+pub fn open_day(index: Size) {
   if index == @today { return }
   @today = index
   look_afresh()
@@ -177,9 +177,9 @@ pub fn pick_exit(seat: Seat, exit: Turn?) {
 pub fn pick_beats(beats: Beats?) { pick(:beats, it => it.choose_beats(beats)) }
 
 // Keys pick each option that they pass, so a pick replaces the one before it in the same cell.
-fn pick(cell: Cell, make_change: fn(edit Row)) {
-  if @picking?.cell != cell { finish_picking() }
-  run = copy @picking else Run { cell, rows: @rows, turn: @turn }
+fn pick(entry: Entry, make_change: fn(edit Row)) {
+  if @picking?.entry != entry { finish_picking() }
+  run = copy @picking else Run { entry, rows: @rows, turn: @turn }
   act_out_if_solved(() => {
     @rows = run.rows
     @turn = run.turn
@@ -261,7 +261,7 @@ pub fn redo_change() {
   show_difference(before)
 }
 
-// Turns to the row that has changed, so that nothing is undone out of sight.
+// Opens the day whose row has changed, so that nothing is undone out of sight.
 fn show_difference(before: [Row]) {
   for index, earlier in before {
     if earlier != @rows[index] {

@@ -48,7 +48,7 @@ pub view BeatsCell(day: Size, label: Str) {
   </Blank>
 }
 
-// A cell for the player to fill in. Its options' values are numbers. Going to it turns to its day,
+// A cell for the player to fill in. Its options' values are numbers. Going to it opens its day,
 // so Tab skips the other days' cells on its way to the gossip and the ring.
 view Blank(day: Size, label: Str, written: Size?, children: view(), on.pick: Size?) {
   live text = written.map(n => "{n}") else ""
@@ -62,7 +62,7 @@ view Blank(day: Size, label: Str, written: Size?, children: view(), on.pick: Siz
   }
 
   fn pick(chosen: Str) {
-    sheet.turn_to(day)
+    sheet.open_day(day)
     on.pick(if chosen.to_int() is some(number) { Size.of(number) } else { none })
   }
 
@@ -72,7 +72,7 @@ view Blank(day: Size, label: Str, written: Size?, children: view(), on.pick: Siz
     class.blank={written is none}
     tabindex={if day == sheet.today { 0 } else { -1 }}
     value={@text}
-    on.focus={sheet.turn_to(day)}
+    on.focus={sheet.open_day(day)}
     on.keydown={@is_keyed = not event.alt and event.key is not " " | "Enter" | "F4"}
     on.keyup={@is_keyed = false}
     on.change={if @is_keyed { viewport.without_scrolling(() => pick(value)) } else { pick(value) }}

@@ -50,7 +50,7 @@ view DayButton(day: Size) {
     class="plain day"
     aria-label={weekday(day)}
     aria-current={if day == sheet.today { "true" }}
-    on.click={sheet.turn_to(day)}
+    on.click={sheet.open_day(day)}
   >
     {weekday(day).first_bytes(3)}
     match sheet.verdicts[day] {

@@ -52,7 +52,7 @@ pub view Playground() {
 }
 
 // On a phone the table is a screen away from the ring, so two of its cells are repeated here. The
-// slip takes the focus if Undo turns the day, and a wider window hides it.
+// slip takes the focus if Undo opens another day, and a wider window hides it.
 view CountSlip() {
   <div class="slip stand-in" tabindex="-1" on.mount={focus.leave_when_hidden(element)}>
     <b>"{weekday(sheet.today)}:"</b>
@@ -127,14 +127,14 @@ view TrialButtons(trial: Trial) {
 
 view OnwardButton() {
   fn go_on_to(day: Size) {
-    sheet.turn_to(day)
+    sheet.open_day(day)
     focus.go_to_today()
   }
 
   if sheet.next_unsolved is some(day) {
     <button class="chalk bright" on.click={go_on_to(day)}>"On to {weekday(day)}"</button>
   } else if sheet.choice.weeks_later(1) is some(next) {
-    <button class="chalk bright" on.click={sheet.open(next)}>"On to week {next.week}"</button>
+    <button class="chalk bright" on.click={sheet.open_week(next)}>"On to week {next.week}"</button>
   }
 }
 

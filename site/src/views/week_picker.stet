@@ -11,7 +11,7 @@ pub view WeekPicker() {
       <button
         class="chalk"
         aria-pressed={level == sheet.choice.level}
-        on.click={sheet.open(satchel.latest_at(level))}
+        on.click={sheet.open_week(satchel.latest_at(level))}
       >
         {level.label}
       </button>
@@ -39,7 +39,7 @@ view WeekField() {
     @typed = none
     @is_refused = week is none
     if week is some(number) {
-      sheet.open(Choice { level: sheet.choice.level, week: number })
+      sheet.open_week(Choice { level: sheet.choice.level, week: number })
     }
   }
 
@@ -78,7 +78,7 @@ view StepButton(weeks: Int, children: view(), ...button) {
   <Button
     class="chalk icon"
     is_off={@target is none}
-    on.press={if @target is some(choice) { sheet.open(choice) }}
+    on.press={if @target is some(choice) { sheet.open_week(choice) }}
     ...
   >
     children()
