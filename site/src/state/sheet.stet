@@ -4,15 +4,15 @@ import ../rules/counting { Beats, Seat, Turn }
 import ../rules/crosses { Cross }
 import ../rules/hints { next_hint }
 import ../rules/row { Row }
-import ../rules/scene { Scene, opening_turn, scene_at }
 import ../rules/setter { set_puzzle }
 import ../rules/trial { Trial }
-import ../rules/verdict { completed_game, judge }
+import ../rules/verdict { judge }
 import ../words/advice { explain }
 import ../words/names { weekday }
 import ./address { Choice }
 import ./satchel
 import ./show
+import ./stage
 
 pub var choice = address.chosen() else satchel.latest()
 var whole_puzzle = set_puzzle(@choice.level, @choice.week)
@@ -27,9 +27,6 @@ pub live puzzle = if satchel.wants_less_gossip {
 
 // The position of the day that's being worked on. Every change below is made to its row.
 pub var today: Size = 0
-
-// The turn of that day which the ring shows. At the last, only the winner is left.
-var turn: Turn = 0
 
 // The reason for the latest hint, which lasts until the row changes or is left, or the gossip is
 // switched.
@@ -53,25 +50,6 @@ pub live day = @puzzle.days[@today]
 pub live row = @rows[@today]
 pub live verdicts = List.filled_by(@rows.size, i => judge(@puzzle.days[i], @rows[i]))
 pub live verdict = @verdicts[@today]
-pub live last_turn: Turn = @puzzle.size - 1
-
-// While the hand is acting, the ring follows it. A try then stays where it stopped.
-pub live shown_turn = show.frame?.beat.turn else show.trial?.last_turn() else @turn
-
-pub live scene = if show.frame is some(frame) {
-  Scene { out: frame.game.order[..frame.beat.turn] }
-} else if show.trial is some(trial) {
-  Scene { out: trial.exits() }
-} else {
-  scene_at(@puzzle.size, @row, @turn)
-}
-
-// The exits that are written in and above the ring. A try shows its own, as they happen.
-pub live shown_exits: List<Seat?> = if show.trial is none {
-  @row.exits
-} else {
-  List.filled_by(@puzzle.size, exit => @scene.out.get(exit))
-}
 
 pub live next_unsolved = @verdicts.find_where(it => it is not :solved)
 pub live is_week_solved = @next_unsolved is none
@@ -138,29 +116,17 @@ pub fn open_day(index: Size) {
   look_afresh()
 }
 
-pub fn look_at(chosen: Turn) {
-  show.stop()
-  @turn = chosen
-}
-
 fn look_afresh() {
   finish_picking()
   @advice = none
-  look_at(if @verdict is :solved { @last_turn } else { opening_turn(@puzzle.size, @row) })
-}
-
-// The hand stops at the first count that the row has wrong, and leaves the ring showing that one.
-pub fn act_out() {
-  game = completed_game(@day, @row) else return
-  @turn = if @verdict is :miscounted(wrong) { wrong } else { @last_turn }
-  show.start(game, @turn)
+  stage.look_afresh()
 }
 
 pub fn set_exit(seat: Seat, exit: Turn) { change(it => it.write(seat, exit)) }
 
 // The ring goes back to the first count, which is the one that a start decides.
 pub fn pick_start(seat: Seat?) {
-  @turn = 0
+  stage.set_turn(0)
   pick(:start, it => it.choose_start(seat))
 }
 
@@ -179,10 +145,10 @@ pub fn pick_beats(beats: Beats?) { pick(:beats, it => it.choose_beats(beats)) }
 // Keys pick each option that they pass, so a pick replaces the one before it in the same cell.
 fn pick(entry: Entry, make_change: fn(edit Row)) {
   if @picking?.entry != entry { finish_picking() }
-  run = copy @picking else Run { entry, rows: @rows, turn: @turn }
+  run = copy @picking else Run { entry, rows: @rows, turn: stage.turn }
   act_out_if_solved(() => {
     @rows = run.rows
-    @turn = run.turn
+    stage.set_turn(run.turn)
     make_change(edit @rows[@today])
     keep_work()
   })
@@ -197,13 +163,9 @@ pub fn finish_picking() {
 
 pub fn toggle_cross(cross: Cross) { change(it => it.toggle_cross(cross)) }
 
-pub fn try_game(start: Seat, beats: Beats) {
-  if not @row.is_out(start, beats) { show.try_out(Trial(@day, start, beats)) }
-}
-
 // The hand has just acted this game out, so it doesn't again, even if the row is now solved.
 pub fn write_in(trial: Trial) {
-  look_at(@last_turn)
+  stage.look_at(stage.last_turn)
   record(it => trial.write_in(edit it))
 }
 
@@ -220,7 +182,7 @@ pub fn take_hint() {
     return
   }
 
-  @turn = hint.turn_to_show() else @turn
+  stage.set_turn(hint.turn_to_show() else stage.turn)
   change(it => hint.apply(edit it))
   @advice = explain(hint, @puzzle, @today)
 }
@@ -231,7 +193,7 @@ fn act_out_if_solved(work: fn()) {
   show.stop()
   was_solved = @verdict is :solved
   work()
-  if @verdict is :solved and not was_solved { act_out() }
+  if @verdict is :solved and not was_solved { stage.act_out() }
 }
 
 fn record(make_change: fn(edit Row)) {

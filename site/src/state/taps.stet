@@ -2,16 +2,17 @@
 import ../rules/counting { Seat }
 import ./sheet
 import ./show
+import ./stage
 
 pub live is_choosing_start =
-  show.trial is none and sheet.shown_turn == 0 and sheet.row.start is none
+  show.trial is none and stage.shown_turn == 0 and sheet.row.start is none
 
 // A stray tap mustn't cut the show short, end a try, or spoil a row that's solved.
 pub fn can_tap(seat: Seat) -> Bool {
   if show.trial is not none { return false }
   if @is_choosing_start { return true }
-  turn = sheet.shown_turn
-  if show.frame is not none or turn == sheet.last_turn or sheet.scene.out.has(seat) { return false }
+  turn = stage.shown_turn
+  if show.frame is not none or turn == stage.last_turn or stage.scene.out.has(seat) { return false }
   sheet.row.exits[turn] == seat
     or (sheet.verdict is not :solved and sheet.row.can_write(seat, turn))
 }
@@ -23,7 +24,7 @@ pub fn tap(seat: Seat) {
 
 // The ring moves on first, because the exit may solve the row and start the show.
 fn count_out(seat: Seat) {
-  turn = sheet.shown_turn
-  sheet.look_at(turn + 1)
+  turn = stage.shown_turn
+  stage.look_at(turn + 1)
   sheet.set_exit(seat, turn)
 }

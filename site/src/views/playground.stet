@@ -6,6 +6,7 @@ import ../rules/trial { Trial }
 import ../state/focus
 import ../state/sheet
 import ../state/show
+import ../state/stage
 import ../state/voice
 import ../words/captions { caption, longest_caption, trial_result }
 import ../words/names { ordinal, weekday }
@@ -80,7 +81,7 @@ view Caption() {
       } else if show.trial is some(trial) {
         "Trying {name_game(sheet.puzzle, trial.game.start, trial.game.beats)}."
       } else {
-        {caption(sheet.puzzle, sheet.today, sheet.row, sheet.shown_turn)}
+        {caption(sheet.puzzle, sheet.today, sheet.row, stage.shown_turn)}
       }
     </p>
   </Room>
@@ -93,7 +94,7 @@ view ActButton() {
     id="act"
     class="chalk"
     is_off={sheet.verdict is :unfinished}
-    on.press={if @is_acting { show.stop() } else { sheet.act_out() }}
+    on.press={if @is_acting { show.stop() } else { stage.act_out() }}
   >
     <Icon name={if @is_acting { icons.skip_forward } else { icons.pointer }}/>
     if @is_acting { "Skip" } else { "Act it out" }
@@ -148,12 +149,12 @@ view TurnButton(turn: Turn) {
     class.tried={@is_trying}
     aria-label={if not @is_trying { "{ordinal(turn)} count" }}
     disabled={@is_trying}
-    aria-pressed={turn == sheet.shown_turn}
-    on.click={sheet.look_at(turn)}
+    aria-pressed={turn == stage.shown_turn}
+    on.click={stage.look_at(turn)}
   >
     <small>"{ordinal(turn)} out"</small>
     <b>
-      if sheet.shown_exits[turn] is some(seat) { {sheet.puzzle.name(seat)} } else { "?" }
+      if stage.shown_exits[turn] is some(seat) { {sheet.puzzle.name(seat)} } else { "?" }
     </b>
   </button>
 }

@@ -4,6 +4,7 @@ import ../rules/children { smallest }
 import ../rules/counting { Seat }
 import ../state/sheet
 import ../state/show
+import ../state/stage
 import ../state/taps
 import ../words/names { ordinal }
 import ../words/squares { name_game }
@@ -35,9 +36,9 @@ pub view Ring() {
       />
     } else if show.trial is some(trial) and trial.clash is some(turn) {
       <Hand seats_turned={trial.game.order[turn]} is_reaching={true}/>
-    } else if sheet.scene.first_beat is some(seat) {
+    } else if stage.scene.first_beat is some(seat) {
       <Hand seats_turned={seat} is_reaching={false}/>
-    } else if sheet.shown_turn < sheet.last_turn {
+    } else if stage.shown_turn < stage.last_turn {
       <text class="unknown" y="36" aria-hidden="true">"?"</text>
     }
     if show.trial is some(trial) {
@@ -62,9 +63,9 @@ fn place(seat: Seat, radius: F64) -> (F64, F64) {
 
 view Player(seat: Seat) {
   live child = sheet.puzzle.ring[seat]
-  live is_out = sheet.scene.out.has(seat)
+  live is_out = stage.scene.out.has(seat)
   live is_winner =
-    not @is_out and sheet.shown_turn == sheet.last_turn and sheet.scene.out.size == sheet.last_turn
+    not @is_out and stage.shown_turn == stage.last_turn and stage.scene.out.size == stage.last_turn
   live is_pointed_at = show.frame?.beat.seat == seat
   live is_caught = @is_pointed_at and show.frame?.beat.number == show.frame?.game.beats
   live mood: Mood = if @is_out {
@@ -102,7 +103,7 @@ view Player(seat: Seat) {
         <path class="crown" d="M-13 -14L-17 -33L-7 -25L0 -37L7 -25L17 -33L13 -14Z"/>
       }
     </g>
-    if @is_out and sheet.shown_exits.find(seat) is some(turn) {
+    if @is_out and stage.shown_exits.find(seat) is some(turn) {
       <text class="exit" x={if @at.0 < 0.0 { -31 } else { 31 }} y="-26">
         {ordinal(turn)}
       </text>
@@ -112,7 +113,7 @@ view Player(seat: Seat) {
 
 // The numbers are in rows of up to three, centered on their place.
 view ChalkedBeats(seat: Seat) {
-  live beats = sheet.scene.beats_on(sheet.puzzle.size, seat)
+  live beats = stage.scene.beats_on(sheet.puzzle.size, seat)
   live at = place(seat, chalk_radius)
 
   if @beats.is_empty() { return }

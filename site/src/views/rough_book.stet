@@ -4,6 +4,7 @@ import ../rules/counting { Beats, Seat, all_lengths, fewest_beats }
 import ../rules/crosses { Cross }
 import ../state/sheet
 import ../state/show
+import ../state/stage
 import ../words/squares { describe_square, games_left }
 
 // What a press on a square does. Each also has a letter, which works whichever is picked.
@@ -84,7 +85,7 @@ pub view RoughBook() {
 fn Tool.use_on(self, start: Seat, beats: Beats) {
   match self {
     :cross => sheet.toggle_cross(:square(start, beats))
-    :trial => sheet.try_game(start, beats)
+    :trial => stage.try_game(start, beats)
   }
 }
 
