@@ -1,8 +1,10 @@
 import widgets/shortcuts { Command }
 import widgets/tooltips
+import ./state/edits
 import ./state/focus
 import ./state/sheet
 import ./state/viewport
+import ./state/work
 import ./views/erasers { Erasers }
 import ./views/exit_table { ExitTable }
 import ./views/gossip_board { GossipBoard }
@@ -24,8 +26,8 @@ view Page() {
 
   fn press(event: KeyEvent) {
     match @listener.press(event, commands) {
-      some(:undo) => sheet.undo_change()
-      some(:redo) => sheet.redo_change()
+      some(:undo) => edits.retrace(:undo)
+      some(:redo) => edits.retrace(:redo)
       none => {}
     }
   }
@@ -57,7 +59,7 @@ view Page() {
           <ExitTable/>
         </section>
         <GossipBoard/>
-        if sheet.is_week_solved { <Report/> }
+        if work.is_week_solved { <Report/> }
       </div>
       <Playground/>
     </main>

@@ -5,6 +5,7 @@ import ../rules/trial { Trial }
 import ../rules/verdict { completed_game }
 import ./sheet
 import ./show
+import ./work
 
 // The turn of today's row to show. At the last, only the winner is left.
 pub var turn: Turn = 0
@@ -18,12 +19,12 @@ pub live scene = if show.frame is some(frame) {
 } else if show.trial is some(trial) {
   Scene { out: trial.exits() }
 } else {
-  scene_at(sheet.puzzle.size, sheet.row, @turn)
+  scene_at(sheet.puzzle.size, work.row, @turn)
 }
 
 // The exits that are written in and above the ring. A try shows its own, as they happen.
 pub live shown_exits: List<Seat?> = if show.trial is none {
-  sheet.row.exits
+  work.row.exits
 } else {
   List.filled_by(sheet.puzzle.size, exit => @scene.out.get(exit))
 }
@@ -37,17 +38,17 @@ pub fn look_at(chosen: Turn) {
 }
 
 pub fn look_afresh() {
-  is_solved = sheet.verdict is :solved
-  look_at(if is_solved { @last_turn } else { opening_turn(sheet.puzzle.size, sheet.row) })
+  is_solved = work.verdict is :solved
+  look_at(if is_solved { @last_turn } else { opening_turn(sheet.puzzle.size, work.row) })
 }
 
 // The hand stops at the first count that the row has wrong, and leaves the ring showing that one.
 pub fn act_out() {
-  game = completed_game(sheet.day, sheet.row) else return
-  @turn = if sheet.verdict is :miscounted(wrong) { wrong } else { @last_turn }
+  game = completed_game(sheet.day, work.row) else return
+  @turn = if work.verdict is :miscounted(wrong) { wrong } else { @last_turn }
   show.start(game, @turn)
 }
 
 pub fn try_game(start: Seat, beats: Beats) {
-  if not sheet.row.is_out(start, beats) { show.try_out(Trial(sheet.day, start, beats)) }
+  if not work.row.is_out(start, beats) { show.try_out(Trial(sheet.day, start, beats)) }
 }

@@ -3,6 +3,7 @@ import browser
 import ./address { Choice }
 import ./sheet
 import ./show
+import ./work
 
 // A page that gets shorter near its foot has to scroll, and solving a week takes its rough book
 // away. So this keeps the height that it had, for that day and that size of window.
@@ -24,10 +25,10 @@ task let_go_on_resize {
 }
 
 pub fn without_scrolling(pick: fn()) {
-  before = (sheet.today, sheet.is_week_solved)
+  before = (sheet.today, work.is_week_solved)
   pick()
   show.leave_page_alone()
-  if (sheet.today, sheet.is_week_solved) != before { hold_cell_still() }
+  if (sheet.today, work.is_week_solved) != before { hold_cell_still() }
 }
 
 // This begins before the pick is drawn. The notebook may also grow, above a cell by the ring.

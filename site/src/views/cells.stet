@@ -1,12 +1,15 @@
 // The cells of the table.
 import icons { Icon }
 import ../rules/counting { Beats, Seat, all_lengths }
+import ../state/edits
+import ../state/navigation
 import ../state/sheet
 import ../state/viewport
+import ../state/work
 import ../words/names { ordinal, weekday }
 
 pub view ExitCell(day: Size, seat: Seat) {
-  live row = sheet.rows[day]
+  live row = work.rows[day]
   live turn = @row.turn_of(seat)
 
   if @turn == sheet.puzzle.size - 1 {
@@ -18,7 +21,7 @@ pub view ExitCell(day: Size, seat: Seat) {
       day={day}
       label="{sheet.puzzle.name(seat)} on {weekday(day)}"
       written={@turn}
-      on.pick={sheet.pick_exit(seat, value)}
+      on.pick={edits.pick_exit(seat, value)}
     >
       for turn in 0..sheet.puzzle.size if @row.printed[turn] is none {
         <option value="{turn}">{ordinal(turn)}</option>
@@ -28,7 +31,7 @@ pub view ExitCell(day: Size, seat: Seat) {
 }
 
 pub view StartCell(day: Size, label: Str) {
-  <Blank day={day} label={label} written={sheet.rows[day].start} on.pick={sheet.pick_start(value)}>
+  <Blank day={day} label={label} written={work.rows[day].start} on.pick={edits.pick_start(value)}>
     for seat in 0..sheet.puzzle.size {
       <option value="{seat}">{sheet.puzzle.name(seat)}</option>
     }
@@ -39,8 +42,8 @@ pub view BeatsCell(day: Size, label: Str) {
   <Blank
     day={day}
     label={label}
-    written={sheet.rows[day].beats}
-    on.pick={sheet.pick_beats(if value is some(number) { Beats.of(number) } else { none })}
+    written={work.rows[day].beats}
+    on.pick={edits.pick_beats(if value is some(number) { Beats.of(number) } else { none })}
   >
     for beats in all_lengths {
       <option value="{beats}">"{beats}"</option>
@@ -56,28 +59,28 @@ view Blank(day: Size, label: Str, written: Size?, children: view(), on.pick: Siz
   // Whether a key is down that picks in the closed cell, and doesn't open its list.
   var is_keyed = false
 
-  fn finish_picking() {
+  fn end_run() {
     @is_keyed = false
-    sheet.finish_picking()
+    work.end_run()
   }
 
   fn pick(chosen: Str) {
-    sheet.open_day(day)
+    navigation.open_day(day)
     on.pick(if chosen.to_int() is some(number) { Size.of(number) } else { none })
   }
 
   <select
     aria-label={label}
-    class.solved={sheet.verdicts[day] is :solved}
+    class.solved={work.verdicts[day] is :solved}
     class.blank={written is none}
     tabindex={if day == sheet.today { 0 } else { -1 }}
     value={@text}
-    on.focus={sheet.open_day(day)}
+    on.focus={navigation.open_day(day)}
     on.keydown={@is_keyed = not event.alt and event.key is not " " | "Enter" | "F4"}
     on.keyup={@is_keyed = false}
     on.change={if @is_keyed { viewport.without_scrolling(() => pick(value)) } else { pick(value) }}
-    on.pointerdown={finish_picking()}
-    on.blur={finish_picking()}
+    on.pointerdown={end_run()}
+    on.blur={end_run()}
   >
     <option value="">"?"</option>
     children()

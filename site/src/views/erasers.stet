@@ -1,7 +1,9 @@
 // The buttons for taking things back.
 import icons { Icon }
 import ../rules/row { Row }
+import ../state/edits
 import ../state/sheet
+import ../state/work
 import ./button { Button }
 
 pub view Erasers() {
@@ -10,8 +12,8 @@ pub view Erasers() {
       class="ghost icon"
       aria-label="Undo"
       data-tip="Undo"
-      is_off={not sheet.can_undo}
-      on.press={sheet.undo_change()}
+      is_off={not work.can_undo}
+      on.press={edits.retrace(:undo)}
     >
       <Icon name={icons.undo_2}/>
     </Button>
@@ -19,8 +21,8 @@ pub view Erasers() {
       class="ghost icon"
       aria-label="Redo"
       data-tip="Redo"
-      is_off={not sheet.can_redo}
-      on.press={sheet.redo_change()}
+      is_off={not work.can_redo}
+      on.press={edits.retrace(:redo)}
     >
       <Icon name={icons.redo_2}/>
     </Button>
@@ -28,8 +30,8 @@ pub view Erasers() {
       class="ghost icon"
       aria-label="Rub out this row"
       data-tip="Rub out this row"
-      is_off={sheet.row == Row(sheet.day)}
-      on.press={sheet.clear_row()}
+      is_off={work.row == Row(sheet.day)}
+      on.press={edits.clear_row()}
     >
       <Icon name={icons.eraser}/>
     </Button>

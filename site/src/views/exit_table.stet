@@ -2,7 +2,9 @@
 import fields
 import icons { Icon }
 import extra/data_table
+import ../state/navigation
 import ../state/sheet
+import ../state/work
 import ../words/names { weekday }
 import ./cells { BeatsCell, ExitCell, StartCell }
 import ./figures { Portrait }
@@ -11,7 +13,7 @@ data Line { day: Size }
 Line is fields.Fields
 
 pub view ExitTable() {
-  live lines = List.filled_by(sheet.rows.size, day => Line { day })
+  live lines = List.filled_by(work.rows.size, day => Line { day })
 
   // A child's column has their seat number as its field.
   live columns = [heading("day", "Game")]
@@ -50,10 +52,10 @@ view DayButton(day: Size) {
     class="plain day"
     aria-label={weekday(day)}
     aria-current={if day == sheet.today { "true" }}
-    on.click={sheet.open_day(day)}
+    on.click={navigation.open_day(day)}
   >
     {weekday(day).first_bytes(3)}
-    match sheet.verdicts[day] {
+    match work.verdicts[day] {
       :solved => <span class="right" role="img" aria-label="solved">
         <Icon name={icons.check}/>
       </span>

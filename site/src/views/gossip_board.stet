@@ -1,7 +1,9 @@
 // What's being said about the day's game, and a place to cross off the games that it rules out.
 import icons { Icon }
+import ../state/hinting
 import ../state/satchel
 import ../state/sheet
+import ../state/work
 import ../words/advice { longest_hint, longest_solving_hint }
 import ../words/names { weekday }
 import ../words/quotes { quote }
@@ -18,7 +20,7 @@ pub view GossipBoard() {
     <header>
       <h2>"{weekday(sheet.today)}’s gossip"</h2>
       <LessGossipSwitch/>
-      if sheet.is_week_solved { <Stamp/> }
+      if work.is_week_solved { <Stamp/> }
     </header>
     <ul class="scraps" key={sheet.today}>
       for index in 0..sheet.day.gossip.size { <ScrapOfPaper index={index}/> }
@@ -30,9 +32,9 @@ pub view GossipBoard() {
       </p>
     }
     <RoughBook/>
-    if not sheet.is_week_solved {
+    if not work.is_week_solved {
       <div class="hint">
-        <Button class="hint-button" is_off={sheet.verdict is :solved} on.press={sheet.take_hint()}>
+        <Button class="hint-button" is_off={work.verdict is :solved} on.press={hinting.take_hint()}>
           <Icon name={icons.lightbulb}/>
           "Hint"
         </Button>
@@ -58,7 +60,7 @@ view LessGossipSwitch() {
 
 view Advice(longest: Str) {
   <Room class="advice-room" longest={longest} role="status">
-    if sheet.advice is some(advice) { <p class="advice">{advice}</p> }
+    if hinting.advice is some(advice) { <p class="advice">{advice}</p> }
   </Room>
 }
 

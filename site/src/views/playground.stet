@@ -3,11 +3,14 @@ import browser
 import icons { Icon }
 import ../rules/counting { Turn }
 import ../rules/trial { Trial }
+import ../state/edits
 import ../state/focus
+import ../state/navigation
 import ../state/sheet
 import ../state/show
 import ../state/stage
 import ../state/voice
+import ../state/work
 import ../words/captions { caption, longest_caption, trial_result }
 import ../words/names { ordinal, weekday }
 import ../words/rhymes { rhyme }
@@ -47,7 +50,7 @@ pub view Playground() {
         <Icon name={if voice.is_on { icons.volume_2 } else { icons.volume_x }}/>
       </button>
       if show.trial is some(trial) { <TrialButtons trial={trial}/> } else { <ActButton/> }
-      if sheet.verdict is :solved { <OnwardButton/> }
+      if work.verdict is :solved { <OnwardButton/> }
     </div>
   </section>
 }
@@ -81,7 +84,7 @@ view Caption() {
       } else if show.trial is some(trial) {
         "Trying {name_game(sheet.puzzle, trial.game.start, trial.game.beats)}."
       } else {
-        {caption(sheet.puzzle, sheet.today, sheet.row, stage.shown_turn)}
+        {caption(sheet.puzzle, sheet.today, work.row, stage.shown_turn)}
       }
     </p>
   </Room>
@@ -93,7 +96,7 @@ view ActButton() {
   <Button
     id="act"
     class="chalk"
-    is_off={sheet.verdict is :unfinished}
+    is_off={work.verdict is :unfinished}
     on.press={if @is_acting { show.stop() } else { stage.act_out() }}
   >
     <Icon name={if @is_acting { icons.skip_forward } else { icons.pointer }}/>
@@ -114,28 +117,30 @@ view TrialButtons(trial: Trial) {
 
   fn write_in() {
     Window.focus("act")
-    sheet.write_in(trial)
+    edits.write_in(trial)
   }
 
   if show.frame is not none {
     <button class="chalk" on.click={skip()}><Icon name={icons.skip_forward}/>"Skip"</button>
   }
   <button id="put-away" class="chalk" on.click={put_away()}>"Put it away"</button>
-  if show.frame is none and trial.clash is none and sheet.verdict is not :solved {
+  if show.frame is none and trial.clash is none and work.verdict is not :solved {
     <button class="chalk bright" on.click={write_in()}>"Write it in"</button>
   }
 }
 
 view OnwardButton() {
   fn go_on_to(day: Size) {
-    sheet.open_day(day)
+    navigation.open_day(day)
     focus.go_to_today()
   }
 
-  if sheet.next_unsolved is some(day) {
+  if work.next_unsolved is some(day) {
     <button class="chalk bright" on.click={go_on_to(day)}>"On to {weekday(day)}"</button>
   } else if sheet.choice.weeks_later(1) is some(next) {
-    <button class="chalk bright" on.click={sheet.open_week(next)}>"On to week {next.week}"</button>
+    <button class="chalk bright" on.click={navigation.open_week(next)}>
+      "On to week {next.week}"
+    </button>
   }
 }
 
@@ -145,7 +150,7 @@ view TurnButton(turn: Turn) {
 
   <button
     class="plain turn"
-    class.written={sheet.row.printed[turn] is none}
+    class.written={work.row.printed[turn] is none}
     class.tried={@is_trying}
     aria-label={if not @is_trying { "{ordinal(turn)} count" }}
     disabled={@is_trying}

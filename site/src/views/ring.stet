@@ -6,6 +6,7 @@ import ../state/sheet
 import ../state/show
 import ../state/stage
 import ../state/taps
+import ../state/work
 import ../words/names { ordinal }
 import ../words/squares { name_game }
 import ./figures { Figure, Mood }
@@ -129,8 +130,8 @@ view ChalkedBeats(seat: Seat) {
     for i, beat in @beats key i {
       in_row = min(across, @beats.size - i / across * across)
       <g
-        class.chosen={sheet.row.beats == beat}
-        class.ruled_out={not sheet.row.allows(beat)}
+        class.chosen={work.row.beats == beat}
+        class.ruled_out={not work.row.allows(beat)}
         transform="translate({i % across * 26 - (in_row - 1) * 13} {i / across * 24 - (rows - 1) * 12})"
       >
         <circle r="13"/>

@@ -2,9 +2,11 @@
 import extra/data_table/cells { Cell }
 import ../rules/counting { Beats, Seat, all_lengths, fewest_beats }
 import ../rules/crosses { Cross }
+import ../state/edits
 import ../state/sheet
 import ../state/show
 import ../state/stage
+import ../state/work
 import ../words/squares { describe_square, games_left }
 
 // What a press on a square does. Each also has a letter, which works whichever is picked.
@@ -35,11 +37,11 @@ pub view RoughBook() {
   }
 
   // It hides itself, so that it keeps its tool and its cursor in case the week is unsolved again.
-  if sheet.is_week_solved { return }
+  if work.is_week_solved { return }
   <div class="rough-book">
     <div class="heading">
       <h3>"Rough book"</h3>
-      <p class="games-left" role="status">{games_left(sheet.row)}</p>
+      <p class="games-left" role="status">{games_left(work.row)}</p>
       <div class="tools" role="group" aria-label="What a square does">
         for choice in Tool.all {
           <button class="plain" aria-pressed={choice == @tool} on.click={@tool = choice}>
@@ -84,7 +86,7 @@ pub view RoughBook() {
 
 fn Tool.use_on(self, start: Seat, beats: Beats) {
   match self {
-    :cross => sheet.toggle_cross(:square(start, beats))
+    :cross => edits.toggle_cross(:square(start, beats))
     :trial => stage.try_game(start, beats)
   }
 }
@@ -96,8 +98,8 @@ view LineButton(label: Str, cross: Cross, ...button) {
   <button
     class="plain"
     aria-label="Cross off {label}"
-    aria-pressed={sheet.row.crosses.has(cross)}
-    on.click={sheet.toggle_cross(cross)}
+    aria-pressed={work.row.crosses.has(cross)}
+    on.click={edits.toggle_cross(cross)}
     ...
   >
     {label}
@@ -105,7 +107,7 @@ view LineButton(label: Str, cross: Cross, ...button) {
 }
 
 view Square(start: Seat, beats: Beats, tool: Tool, ...button) {
-  live is_out = sheet.row.is_out(start, beats)
+  live is_out = work.row.is_out(start, beats)
   live is_tried =
     show.trial is some(trial) and trial.game.start == start and trial.game.beats == beats
 
@@ -113,8 +115,8 @@ view Square(start: Seat, beats: Beats, tool: Tool, ...button) {
     id={square_id(start, beats)}
     class="plain square"
     class.out={@is_out}
-    class.crossed={sheet.row.crosses.has(:square(start, beats))}
-    aria-label={describe_square(sheet.puzzle, sheet.row, start, beats)}
+    class.crossed={work.row.crosses.has(:square(start, beats))}
+    aria-label={describe_square(sheet.puzzle, work.row, start, beats)}
     aria-current={if @is_tried { "true" }}
     aria-disabled={tool == :trial and @is_out}
     on.click={tool.use_on(start, beats)}

@@ -1,6 +1,7 @@
 import icons { Icon }
 import ../rules/levels { Level, read_week }
 import ../state/address { Choice }
+import ../state/navigation
 import ../state/satchel
 import ../state/sheet
 import ./button { Button }
@@ -11,7 +12,7 @@ pub view WeekPicker() {
       <button
         class="chalk"
         aria-pressed={level == sheet.choice.level}
-        on.click={sheet.open_week(satchel.latest_at(level))}
+        on.click={navigation.open_week(satchel.latest_at(level))}
       >
         {level.label}
       </button>
@@ -39,7 +40,7 @@ view WeekField() {
     @typed = none
     @is_refused = week is none
     if week is some(number) {
-      sheet.open_week(Choice { level: sheet.choice.level, week: number })
+      navigation.open_week(Choice { level: sheet.choice.level, week: number })
     }
   }
 
@@ -78,7 +79,7 @@ view StepButton(weeks: Int, children: view(), ...button) {
   <Button
     class="chalk icon"
     is_off={@target is none}
-    on.press={if @target is some(choice) { sheet.open_week(choice) }}
+    on.press={if @target is some(choice) { navigation.open_week(choice) }}
     ...
   >
     children()

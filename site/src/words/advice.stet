@@ -3,7 +3,7 @@ import ../rules/counting { Beats }
 import ../rules/crosses { Cross }
 import ../rules/hints { Hint }
 import ../rules/puzzle { Puzzle }
-import ./names { ordinal }
+import ./names { ordinal, weekday }
 import ./quotes { cite, longest_citation }
 import ./squares { name_game }
 
@@ -48,6 +48,11 @@ pub fn explain(hint: Hint, puzzle: Puzzle, today: Size) -> Text {
       "Counting {from}, beat {day.answer.beats} lands on {names[turn]}, who’s out {ordinal(turn)}."
     }
   }
+}
+
+// Says why there's no hint yet.
+pub fn explain_wait(yesterday: Size) -> Text {
+  "This gossip mentions {weekday(yesterday)}, so solve that row first."
 }
 
 fn name_cross(puzzle: Puzzle, cross: Cross) -> Text {
