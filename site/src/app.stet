@@ -2,8 +2,8 @@ import widgets/shortcuts { Command }
 import widgets/tooltips
 import ./state/edits
 import ./state/focus
+import ./state/scroll
 import ./state/sheet
-import ./state/viewport
 import ./state/work
 import ./views/erasers { Erasers }
 import ./views/exit_table { ExitTable }
@@ -41,10 +41,7 @@ view Page() {
       <div class="controls"><WeekPicker/><Help/></div>
     </header>
     <LossNotice/>
-    <main
-      key={(sheet.choice.level, sheet.choice.week)}
-      style.min-height="{viewport.least_height}px"
-    >
+    <main key={(sheet.choice.level, sheet.choice.week)} style.min-height="{scroll.least_height}px">
       <div class="notebook">
         <section>
           <header>

@@ -1,5 +1,6 @@
 // Keeps the focus where a player who's using keys can see it.
 import browser
+import ./scroll
 import ./sheet
 
 // Whether the last thing pressed was a key, and not a mouse or a finger.
@@ -23,20 +24,11 @@ task bring_stand_ins_into_sight {
   document.on_focusin(_ => {
     holder = document.active_element else return
     if @is_by_keys and @last_holder != holder and holder.matches(".stand-in") {
-      bring_into_sight(holder)
+      scroll.bring_into_sight(holder)
     }
 
     @last_holder = holder
   })
-}
-
-// The playground follows the scroll until the page's foot, so in a short window one try won't do.
-fn bring_into_sight(part: Element) {
-  loop {
-    before = window.scroll_y
-    part.scroll_into_view(block: :nearest)
-    if window.scroll_y <= before { return }
-  }
 }
 
 // The browser drops the focus from whatever a style hides.

@@ -16,8 +16,8 @@ pub var trial: Trial? = none
 // This is the trial once the hand has reached its last beat, or has skipped there.
 pub live result = if @trial is some(trial) and is_at_end(@frame, trial) { trial } else { none }
 
-// Whether the page should go to the ring for the game that's being acted out.
-pub var wants_ring_in_view = false
+// Shows are numbered from 1, and this is the latest to have begun.
+pub var number = 0
 
 const last_beat_pause = 900ms
 
@@ -25,7 +25,7 @@ const last_beat_pause = 900ms
 pub action start(game: Game, last_turn: Turn) {
   restart if running
 
-  @wants_ring_in_view = true
+  @number += 1
   for beat in script(game).filter(it => it.turn <= last_turn) {
     @frame = Frame { game, beat }
     is_last = beat.number == game.beats
@@ -35,8 +35,6 @@ pub action start(game: Game, last_turn: Turn) {
 
   @frame = none
 }
-
-pub fn leave_page_alone() { @wants_ring_in_view = false }
 
 pub fn try_out(tried: Trial) {
   @trial = tried

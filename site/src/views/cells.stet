@@ -3,8 +3,8 @@ import icons { Icon }
 import ../rules/counting { Beats, Seat, all_lengths }
 import ../state/edits
 import ../state/navigation
+import ../state/scroll
 import ../state/sheet
-import ../state/viewport
 import ../state/work
 import ../words/names { ordinal, weekday }
 
@@ -57,10 +57,10 @@ view Blank(day: Size, label: Str, written: Size?, children: view(), on.pick: Siz
   live text = written.map(n => "{n}") else ""
 
   // Whether a key is down that picks in the closed cell, and doesn't open its list.
-  var is_keyed = false
+  var is_picking_closed = false
 
   fn end_run() {
-    @is_keyed = false
+    @is_picking_closed = false
     work.end_run()
   }
 
@@ -76,9 +76,9 @@ view Blank(day: Size, label: Str, written: Size?, children: view(), on.pick: Siz
     tabindex={if day == sheet.today { 0 } else { -1 }}
     value={@text}
     on.focus={navigation.open_day(day)}
-    on.keydown={@is_keyed = not event.alt and event.key is not " " | "Enter" | "F4"}
-    on.keyup={@is_keyed = false}
-    on.change={if @is_keyed { viewport.without_scrolling(() => pick(value)) } else { pick(value) }}
+    on.keydown={@is_picking_closed = not event.alt and event.key is not " " | "Enter" | "F4"}
+    on.keyup={@is_picking_closed = false}
+    on.change={if @is_picking_closed { scroll.hold_still(() => pick(value)) } else { pick(value) }}
     on.pointerdown={end_run()}
     on.blur={end_run()}
   >

@@ -22,15 +22,6 @@ import ./room { Room }
 import ./rough_book { square_id }
 
 pub view Playground() {
-  task bring_show_into_view {
-    run while show.frame is not none and show.wants_ring_in_view
-    restart on show.trial
-
-    // The draw may scroll to whatever takes the focus, and the ring has the last word.
-    await next_draw()
-    Window.scroll_into_view("playground")
-  }
-
   <section id="playground" class="playground" aria-label="The playground">
     <CountSlip/>
     <div class="turns" role="group" aria-label="The count to look at">
