@@ -56,7 +56,7 @@ button.chalk[aria-disabled="true"] { opacity: 0.4; }
 /* A stand-in isn't a control, but can be given the focus. It's marked only for a player using keys. */
 .stand-in { outline: 2px none var(--pen); outline-offset: 3px; scroll-margin: 0.5rem; }
 .playground .stand-in { outline-color: var(--chalk-blue); }
-.by-keys .stand-in:focus { border-radius: 6px; outline-style: solid; }
+.using-keys .stand-in:focus { border-radius: 6px; outline-style: solid; }
 
 @media (forced-colors: active) {
   button.chalk { outline-color: Highlight; }

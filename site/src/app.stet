@@ -32,7 +32,7 @@ view Page() {
     }
   }
 
-  <div class="page light" class.by-keys={focus.is_by_keys} on.keydown={press(event)}>
+  <div class="page light" class.using-keys={focus.is_using_keys} on.keydown={press(event)}>
     <header class="masthead">
       <hgroup>
         <h1>"The " <em>"Rigged"</em> " Counting Rhyme"</h1>

@@ -4,16 +4,16 @@ import ./scroll
 import ./sheet
 
 // Whether the last thing pressed was a key, and not a mouse or a finger.
-pub var is_by_keys = false
+pub var is_using_keys = false
 
 task watch_presses {
   document.on_keydown(event => notice_key(event.key), capture: true)
-  document.on_pointerdown(_ => @is_by_keys = false, capture: true)
+  document.on_pointerdown(_ => @is_using_keys = false, capture: true)
 }
 
 // These may be held for a click or the wheel.
 fn notice_key(key: Str) {
-  if key is not "Shift" | "Control" | "Alt" | "Meta" { @is_by_keys = true }
+  if key is not "Shift" | "Control" | "Alt" | "Meta" { @is_using_keys = true }
 }
 
 // What has the focus, or had it last.
@@ -23,7 +23,7 @@ var last_holder: Element? = none
 task bring_stand_ins_into_sight {
   document.on_focusin(_ => {
     holder = document.active_element else return
-    if @is_by_keys and @last_holder != holder and holder.matches(".stand-in") {
+    if @is_using_keys and @last_holder != holder and holder.matches(".stand-in") {
       scroll.bring_into_sight(holder)
     }
 
@@ -33,21 +33,23 @@ task bring_stand_ins_into_sight {
 
 // The browser drops the focus from whatever a style hides.
 pub fn leave_when_hidden(part: HTMLElement) {
-  part.on_focusout(_ => if not part.check_visibility() { go_to_today() })
+  part.on_focusout(_ => if not part.check_visibility() { go_to_today_if_using_keys() })
 }
 
-// Opening a week draws the notebook and the playground afresh, which drops any focus in them.
-task follow_to_week {
+// Opening a week, as Back may, draws the notebook and the playground afresh, which drops any focus
+// in them.
+task recover_in_new_week {
   restart on sheet.choice
 
   await next_draw()
-  if @last_holder is some(holder) and not holder.is_connected { go_to_today() }
+  if @last_holder is some(holder) and not holder.is_connected { go_to_today_if_using_keys() }
 }
 
-pub action go_to_today() {
+// After a click or a tap this does nothing, since it would scroll the page away from the pointer.
+pub action go_to_today_if_using_keys() {
   restart if running
 
-  if not @is_by_keys { return }
+  if not @is_using_keys { return }
   await next_draw()
   document.element("button.day[aria-current]").focus(focus_visible: true)
 }

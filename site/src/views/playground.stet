@@ -121,18 +121,20 @@ view TrialButtons(trial: Trial) {
 }
 
 view OnwardButton() {
-  fn go_on_to(day: Size) {
-    navigation.open_day(day)
-    focus.go_to_today()
+  if work.next_unsolved is some(day) {
+    <OnTo place={weekday(day)} on.press={navigation.open_day(day)}/>
+  } else if sheet.choice.weeks_later(1) is some(next) {
+    <OnTo place="week {next.week}" on.press={navigation.open_week(next)}/>
+  }
+}
+
+view OnTo(place: Str, on.press) {
+  fn go_on() {
+    on.press()
+    focus.go_to_today_if_using_keys()
   }
 
-  if work.next_unsolved is some(day) {
-    <button class="chalk bright" on.click={go_on_to(day)}>"On to {weekday(day)}"</button>
-  } else if sheet.choice.weeks_later(1) is some(next) {
-    <button class="chalk bright" on.click={navigation.open_week(next)}>
-      "On to week {next.week}"
-    </button>
-  }
+  <button class="chalk bright" on.click={go_on()}>"On to {place}"</button>
 }
 
 // In a try, it only shows an exit. That isn't in the table, so a screen reader is given it here.
