@@ -21,9 +21,9 @@ pub fn explain(hint: Hint, puzzle: Puzzle, today: Size) -> Text {
       "{puzzle.name(seat)} wasn’t out {ordinal(turn)}, so that’s rubbed out."
     :wrong_cross(cross) =>
       "You crossed off {name_cross(puzzle, cross)} too soon. Nothing rules it out."
-    :against_gossip(scrap, lengths) =>
+    :against_length_gossip(scrap, lengths) =>
       "{cite(puzzle, today, scrap)} So it can’t be {either(lengths)}."
-    :against_starts(scrap, starts) => {
+    :against_start_gossip(scrap, starts) => {
       starters = starts.map(seat => "{puzzle.name(seat)}")
       "{cite(puzzle, today, scrap)} So it didn’t start on {any_of(starters)}."
     }

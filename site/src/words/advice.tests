@@ -241,13 +241,13 @@ test "whatever is crossed off, the rough book's hints come just when they're due
     while next_hint(day, row) is some(hint) {
       due = rough_book_step(puzzle, today, row, answers)
       match hint {
-        :wrong_cross(_) | :against_gossip(_, _) => expect not is_past_length_gossip
-        :against_starts(_, seats) => expect seats.map(seat => ring[seat]) == due
+        :wrong_cross(_) | :against_length_gossip(_, _) => expect not is_past_length_gossip
+        :against_start_gossip(_, seats) => expect seats.map(seat => ring[seat]) == due
         :against_crosses(lengths) => expect lengths.map(beats => "{beats}") == due
         else => expect due == []
       }
 
-      is_past_length_gossip = hint is not (:wrong_cross(_) | :against_gossip(_, _))
+      is_past_length_gossip = hint is not (:wrong_cross(_) | :against_length_gossip(_, _))
       hint.apply(edit row)
     }
   }
