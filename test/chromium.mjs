@@ -38,7 +38,7 @@ function connect(chromium) {
   }
 }
 
-async function openTab(command, url, media, { width = 1280, height = 1000, query = "", firstScript = "" } = {}) {
+async function openTab(command, url, media, { width, height, query = "", firstScript }) {
   const { browserContextId } = await command("Target.createBrowserContext")
   const { targetId } = await command("Target.createTarget", { url: "about:blank", browserContextId })
   const { sessionId } = await command("Target.attachToTarget", { targetId, flatten: true })

@@ -1,8 +1,7 @@
 #!/usr/bin/env node
 // Whatever Tab stops at shows that it has the focus.
-import { monday, withPlayer } from "./player.mjs"
+import { forcedColors, monday, withPlayer } from "./player.mjs"
 
-const forced = theme => ({ "forced-colors": "active", "prefers-color-scheme": theme })
 const crosses = ["Cross off 3", "Cross off Ben", "Gus on Monday: 2nd"]
 
 // Between them, these have every kind of Tab stop, and the narrowest cells.
@@ -10,8 +9,8 @@ const scenes = {
   "an unreadable save": { saved: "[oops", steps: crosses },
   "a try on a solved row": { width: 800, height: 700, steps: [...monday, "Try a game", "5 beats from Gus"] },
   "the widest table": { width: 320, height: 700, query: "?level=seniors&week=7", steps: ["Start on Monday: Pip"] },
-  "light forced colors": { width: 800, height: 700, media: forced("light"), steps: crosses },
-  "dark forced colors": { media: forced("dark"), steps: monday },
+  "light forced colors": { width: 800, height: 700, media: forcedColors("light"), steps: crosses },
+  "dark forced colors": { media: forcedColors("dark"), steps: monday },
 }
 
 // Looks at each stop from here to the page's end, apart from most of the rough book's headings.

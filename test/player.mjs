@@ -1,11 +1,15 @@
-// Plays the page with real keys and a real pointer, and looks for the focus in pictures of it.
+// Sets a scene for a script, plays it with real keys and a real pointer, and looks for the focus in
+// pictures of it.
 import { withChromium } from "./chromium.mjs"
+import { forMarks, photograph, preparePictures } from "./pictures.mjs"
 
 export const monday = fill("Monday", "Ben 2nd, Gus 3rd, Ivy 4th, Start Pip, Beats 4")
 export const tuesday = fill("Tuesday", "Ivy 3rd, Fay 4th, Start Ben, Beats 3")
 export const wednesday = fill("Wednesday", "Ben 1st, Ivy 2nd, Fay 4th, Start Pip, Beats 8")
 export const week = [...monday, ...tuesday, ...wednesday]
 export const lastHint = week.filter(step => !step.startsWith("Start on Wednesday"))
+
+export const forcedColors = theme => ({ "forced-colors": "active", "prefers-color-scheme": theme })
 
 // Gives the steps that fill in cells of a day's row.
 export function fill(day, cells) {
@@ -82,24 +86,16 @@ async function putFocusAside() {
   return layout() !== before
 }
 
-// Counts the pixels that differ by WCAG's least contrast for a mark, and those of them that are
-// well inside the box.
-async function countChanges(box, ...pictures) {
-  const [front, back] = await Promise.all(pictures.map(async png => {
-    const bitmap = await createImageBitmap(new Blob([Uint8Array.from(atob(png), c => c.charCodeAt(0))]))
-    const pen = new OffscreenCanvas(bitmap.width, bitmap.height).getContext("2d")
-    pen.drawImage(bitmap, 0, 0)
-    return pen.getImageData(0, 0, bitmap.width, bitmap.height)
-  }))
-
-  const linear = value => (value <= 10 ? value / 3294 : (value / 269 + 0.0521) ** 2.4)
-  const light = ({ data }, i) =>
-    0.05 + 0.2126 * linear(data[4 * i]) + 0.7152 * linear(data[4 * i + 1]) + 0.0722 * linear(data[4 * i + 2])
+// Counts the pixels that differ by at least some contrast, and those of them that are well inside
+// the box.
+async function countChanges(box, least, ...pngs) {
+  const pictures = await Promise.all(pngs.map(decodePicture))
+  const [front, back] = pictures.map(picture => luminances(picture))
+  const { width } = pictures[0].canvas
   const counts = { marked: 0, covered: 0 }
-  for (let i = 0; i < front.width * front.height; i++) {
-    const ratio = light(front, i) / light(back, i)
-    if (ratio < 3 && ratio > 1 / 3) continue
-    const [x, y] = [i % front.width - box.x, Math.floor(i / front.width) - box.y]
+  for (let i = 0; i < front.length; i++) {
+    if (contrast(front[i], back[i]) < least) continue
+    const [x, y] = [i % width - box.x, Math.floor(i / width) - box.y]
     counts.marked++
     if (Math.min(x, y, box.width - x, box.height - y) > 4) counts.covered++
   }
@@ -181,10 +177,9 @@ class Player {
   async lookAtFocus() {
     const focus = await this.run(findFocus)
     if (!focus.isInSight) return focus
-    const photograph = async () => (await this.send("Page.captureScreenshot", { clip: focus.clip, optimizeForSpeed: true })).data
-    const picture = await photograph()
+    const picture = await photograph(this, focus.clip)
     const movesThings = await this.run(putFocusAside)
-    const counts = await this.run(countChanges, focus.box, picture, await photograph())
+    const counts = await this.run(countChanges, focus.box, forMarks, picture, await photograph(this, focus.clip))
     await this.run(() => holder.focus({ preventScroll: true }))
     return { ...focus, ...counts, movesThings }
   }
@@ -222,7 +217,7 @@ class Player {
 export function withPlayer(use) {
   return withChromium(open => use(async (title, scene, play) => {
     const { width = 1280, height = 800, media = {}, query, saved, steps = [] } = scene
-    const firstScript = `(${preparePage})(${JSON.stringify(saved)})`
+    const firstScript = `(${preparePage})(${JSON.stringify(saved)}); (${preparePictures})()`
     const tab = await open(media, { width, height, query, firstScript })
     await tab.run(takeSteps, steps)
     const player = new Player(tab, `${title}, at ${width} by ${height}`)
