@@ -1,5 +1,5 @@
 #!/usr/bin/env node
-// When the control that has the focus goes, whatever takes it shows that, but only for keys.
+// The part that stands in for a try's button, the last Hint or Dismiss is marked, but only for keys.
 import { lastHint, withPlayer } from "./player.mjs"
 
 await withPlayer(async play => {
