@@ -98,7 +98,7 @@ The proofs stop short of the screen, and a scrap is "true" in them if the code's
     stet prove          # proves the claims
     stet release        # writes the site to site/dist
 
-In site/src, rules/ has the puzzle, rules/proofs/ has its longer lemmas, words/ has its sentences, state/ has the vars and views/ draws them.
+In site/src, rules/ has the puzzle, rules/proofs/ has its longer lemmas, words/ has its sentences, state/ has the vars and views/ draws them. In state/, every change to a row goes through edits.stet, work.stet keeps the rows and their steps to undo, navigation.stet opens weeks and days, stage.stet says what the ring shows, and scroll.stet does the scrolling.
 
 The page tests are beside app.stet, with a file for each subject: table, key_runs, undoing, rough_book, trying, show, ring, hints, gossip, weeks, week_field, saving, focus, layout and solving. Each begins by saying what belongs in it, and playing.tests has the steps that they share. The scripts in test/ look at forced colors and the focus in pictures.
 
