@@ -52,11 +52,11 @@ You can also fill in a row's cells yourself, or tap the children in the ring as 
 20. For a player using keys, the page never drops the focus, and whatever has it shows it. A cell shows it even after a click. A mark moves nothing, and moving the focus writes nothing.
     - A child is announced as disabled exactly when they can't be tapped. A child or a button that becomes disabled keeps the focus, though Tab otherwise skips a disabled button.
     - Putting a try away takes the focus back to its square.
-    - "On to" takes it to the picked day's button, in sight, only when it's pressed by a key. So does anything else that would drop it, such as Back to another week, or widening the window until the cells beside the ring go.
+    - "On to", if it's pressed by a key and not a pointer, takes the focus to the picked day's button, in sight. So does anything else that would drop it, such as Back to another week, or widening the window until the cells beside the ring go.
     - When the focused control goes in any other way, the part round it stands in: the buttons under the ring, the gossip, or the slip beside the ring. After Dismiss, the table's heading does. A stand-in is marked only while the last thing pressed was a key, which may be Ctrl+Z. It's then brought into sight too, unless the page goes to the ring.
 
 ### Scrolling and looks
-21. The page goes to the ring for a show or a try, as when a row is solved by mouse, by finger or from a cell's open list. But a pick made by keys in a closed cell never scrolls the page, even if it solves the row and the hand acts it out.
+21. The page goes to the ring for a show or a try, as when a row is solved by mouse, by finger or from a cell's open list, even with keys. But a pick made by keys in a closed cell never scrolls the page, even if it solves the row and the hand acts it out.
 22. A hint's words move nothing that can be pressed, as they come, change or go, however the page is scrolled. The page keeps room for the longest hint, and for the longest caption under the ring. A hint that solves a row or a week still has the effects of rules 4 and 21.
 23. With forced colors, light or dark, the ring's writing and marks are plain to see. A square that's out is hatched, or has its own cross.
 
@@ -65,6 +65,7 @@ You can also fill in a row's cells yourself, or tap the children in the ring as 
 - A browser that's killed can lose up to its last minute of work. One unreadable value in a save, which the page itself never writes, blanks every week.
 - Pressing a level opens its latest week from any tab, even if that level is already picked. If that's another week, the steps to undo go, though the work is kept.
 - On a phone on its side, a try's result and buttons are below the screen, and need a scroll.
+- If a row is put right while the hand is still acting out its mistake, the page doesn't go to the ring again for the new show.
 - A day's spoken name doesn't say whether it's solved.
 - Back and Forward put the scroll where it was, which may leave the focus out of sight.
 - In Seniors on a phone, a cell's focus mark touches its writing.
@@ -88,7 +89,7 @@ The proofs stop short of the screen, and a scrap is "true" in them if the code's
 ## What's only tested
 - **The sentences** are checked by a model player, words/reader.tests, who goes by names and words alone. It reads the gossip and the hints of each level's first 52 weeks and the tries of the first 12, and solves a week of each level from the screen.
 - **No week changes.** Every week is compared with a hash of how it was published. That test runs natively, so after a new version of Stet, run `stet test --js site/src/rules/published.tests` too.
-- **Some parts of the puzzle have no claim.** They are the range of lengths, the choice of ring and days, the order of the hints, their waiting for the day before and their coming to an end, the count of games left, the chalk of a row with gaps, and which spare scrap goes. So is the check that a game has the printed exits, which the claim about needed scraps shares with the code.
+- **Some parts of the puzzle have no claim.** They are the range of lengths, the choice of ring and days, the order of the hints, their waiting for the day before and their coming to an end, the count of games left, the chalk of a row with gaps, who tells a scrap, and which spare scrap goes. The claim that each scrap is needed also shares the code's check that a game has the printed exits.
 - **All that the page draws and does** is tested by playing it. That covers where the hand stops, what ends a try, runs of picks, undo, saving, two tabs, the address, scrolling, spoken names and the fit on a phone.
 - **Forced colors and the focus's marks** are measured in pictures. Whether they look right, and whether a disabled button shows the focus, is only checked by eye.
 
@@ -98,7 +99,7 @@ The proofs stop short of the screen, and a scrap is "true" in them if the code's
     stet prove          # proves the claims
     stet release        # writes the site to site/dist
 
-In site/src, rules/ has the puzzle, rules/proofs/ has its longer lemmas, words/ has its sentences, state/ has the vars and views/ draws them. In state/, every change to a row goes through edits.stet, work.stet keeps the rows and their steps to undo, navigation.stet opens weeks and days, stage.stet says what the ring shows, and scroll.stet does the scrolling.
+In site/src, rules/ has the puzzle, rules/proofs/ has its longer lemmas, words/ has its sentences, state/ has the vars and views/ draws them. In state/, the player's changes to a row go through edits.stet, work.stet keeps the rows and their steps to undo, navigation.stet opens weeks and days, stage.stet says what the ring shows, and scroll.stet does the scrolling.
 
 The page tests are beside app.stet, with a file for each subject: table, key_runs, undoing, rough_book, trying, show, ring, hints, gossip, weeks, week_field, saving, focus, layout and solving. Each begins by saying what belongs in it, and playing.tests has the steps that they share. The scripts in test/ look at forced colors and the focus in pictures.
 
